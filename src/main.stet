@@ -1,0 +1,36 @@
+// sow [FILE]
+//
+// Reads a garden from the named JSON file, or from standard input if there's none, and checks it.
+import cli
+import io
+import system
+import ./garden { Garden, Mistake }
+
+// Chooses sowing dates that keep related plants from flowering together.
+data Options { file: cli.File? }
+
+Options is cli.Cli { file as "FILE" }
+
+fn report_for(source: [u8]) -> Text {
+  garden = Garden.from_json(source)
+  garden.check()
+  "The garden has {garden.varieties.size.with_noun("variety", "varieties")}.\n"
+}
+
+fn read_input(file: cli.File?) -> List<u8> { io.reader_or_stdin(file?.path()).read_all() }
+
+// Prints the message on standard error, with any control characters escaped, and returns the code.
+fn report_error(exit_code: u8, message: Str) -> u8 {
+  io.report(exit_code, "sow: {system.unquoted_line(message)}")
+}
+
+fn main() -> u8 {
+  options = cli.read<Options>("sow") catch e { return cli.report(e) }
+  source = read_input(options.file) catch e { return report_error(2, "{e}") }
+  report = report_for(source) catch e { return report_error(1, "{e}") }
+  io.with_stdout(add => add(report)) catch e {
+    return report_error(3, "the output is incomplete: {e}")
+  }
+
+  0
+}
