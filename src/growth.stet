@@ -1,0 +1,140 @@
+// Turns a variety's needs for warmth into dates.
+import time { Date }
+import ./calendar { Span }
+import ./garden { Garden, Need, Variety, Warmth }
+
+// What becomes of a variety that's sown on one day.
+pub data Crop { sow: Date, flowering: Span, ripe: Date }
+
+// A checked garden, with the warmth of each day between its frosts ready to look up.
+pub type Season { pub readonly garden: read Garden, daily: List<Warmth> }
+  claim @daily.size == @garden.last_day() - @garden.first_day() + 1
+  claim every i in 0..@daily.size {
+    @daily[i].units == warmth_on(@garden, @garden.first_day() + i)
+  }
+
+spec fn warmth_on(garden: Garden, day: Int) -> Int {
+  claim result >= 0
+
+  spell = garden.warmth.first_where(spell => spell.has(day)) else return 0
+  spell.per_day.units
+}
+
+// The warmth that a plant has had by the end of `day`. The day of sowing adds none.
+spec fn warmth_had(garden: Garden, sown: Int, day: Int) -> Int {
+  decreases day - sown
+
+  if day <= sown { 0 } else { warmth_had(garden, sown, day - 1) + warmth_on(garden, day) }
+}
+
+spec fn is_first_met(garden: Garden, sown: Int, need: Need, day: Int) -> Bool {
+  sown < day
+    and need.units <= warmth_had(garden, sown, day)
+    and every earlier in sown..day { warmth_had(garden, sown, earlier) < need.units }
+}
+
+spec fn is_met_before_frost(garden: Garden, sown: Int, need: Need) -> Bool {
+  any day in sown..garden.autumn_frost.day_number() { need.units <= warmth_had(garden, sown, day) }
+}
+
+// The gardener is at home on this day, the spring frost is over, and seed would ripen in time.
+pub spec fn is_fit_to_sow(garden: Garden, variety: Variety, day: Int) -> Bool {
+  garden.spring_frost.day_number() < day
+    and (every trip in garden.away { not (trip.from.day_number() <= day <= trip.to.day_number()) })
+    and is_met_before_frost(garden, day, variety.ripe_seed)
+}
+
+// The crop's dates are the ones that the garden's warmth gives it.
+pub spec fn follows_warmth(garden: Garden, variety: Variety, crop: Crop) -> Bool {
+  sown = crop.sow.day_number()
+  last_flower = crop.flowering.to.day_number()
+  is_first_met(garden, sown, variety.first_flower, crop.flowering.from.day_number())
+    and is_first_met(garden, sown, variety.ripe_seed, crop.ripe.day_number())
+    and if is_met_before_frost(garden, sown, variety.last_flower) {
+      is_first_met(garden, sown, variety.last_flower, last_flower)
+    } else {
+      last_flower == garden.autumn_frost.day_number() - 1
+    }
+}
+
+pub spec fn is_sound(garden: Garden, variety: Variety, crop: Crop) -> Bool {
+  is_fit_to_sow(garden, variety, crop.sow.day_number())
+    and follows_warmth(garden, variety, crop)
+    and crop.ripe.day_number() < garden.autumn_frost.day_number()
+}
+
+// Fails if the garden has a mistake.
+pub fn Season.of(garden: Garden) -> Season {
+  claim if succeeds { result.garden == garden }
+
+  garden.check()
+  var daily = List<Warmth>()
+  for day in garden.first_day()..garden.last_day() + 1 {
+    spell = garden.warmth.first_where(spell => spell.has(day))
+      else panic("a checked garden has warmth for each day")
+    daily.push(spell.per_day)
+  }
+
+  Season { garden, daily }
+}
+
+// Returns the day on which a plant's need is met, or none if the frost comes first.
+fn Season.day_met(self, sown: Int, need: Need) -> Int? {
+  require @garden.first_day() <= sown <= @garden.last_day()
+  claim (result is not none) == is_met_before_frost(@garden, sown, need)
+  claim if result is some(day) {
+    is_first_met(@garden, sown, need, day) and day <= @garden.last_day()
+  }
+
+  first_day = @garden.first_day()
+  var lacking = need.units
+  for day in sown + 1..@garden.last_day() + 1 {
+    invariant lacking > 0 and lacking == need.units - warmth_had(@garden, sown, day - 1)
+    invariant every earlier in sown..day { warmth_had(@garden, sown, earlier) < need.units }
+
+    lacking -= @daily[day - first_day].units
+    if lacking <= 0 { return day }
+  }
+
+  none
+}
+
+// Returns none if the seed wouldn't ripen before the frost.
+fn Season.grow(self, variety: Variety, sown: Int) -> Crop? {
+  require @garden.first_day() <= sown <= @garden.last_day()
+  claim (result is not none) == is_met_before_frost(@garden, sown, variety.ripe_seed)
+  claim if result is some(crop) {
+    crop.sow.day_number() == sown
+      and follows_warmth(@garden, variety, crop)
+      and crop.ripe.day_number() <= @garden.last_day()
+  }
+
+  ripe = try @day_met(sown, variety.ripe_seed)
+  first_flower = @day_met(sown, variety.first_flower) else panic("flowers come before ripe seed")
+  last_flower = @day_met(sown, variety.last_flower) else @garden.last_day()
+  Crop {
+    sow: Date.from_day_number(sown),
+    flowering: Span {
+      from: Date.from_day_number(first_flower),
+      to: Date.from_day_number(last_flower),
+    },
+    ripe: Date.from_day_number(ripe),
+  }
+}
+
+// Returns a crop for each day on which the variety can be sown, with the earliest first. A later
+// crop never begins or ends its flowering before an earlier one.
+pub fn Season.possible_crops(self, variety: Variety) -> List<Crop> {
+  claim every crop in result { is_sound(@garden, variety, crop) }
+  claim if result.is_empty() {
+    every day: Int { not is_fit_to_sow(@garden, variety, day) }
+  }
+
+  var crops = List<Crop>()
+  for day in @garden.first_day()..@garden.last_day() + 1 {
+    if @garden.away.any(trip => trip.has(day)) { continue }
+    if @grow(variety, day) is some(crop) { crops.push(crop) }
+  }
+
+  crops
+}
