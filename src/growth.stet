@@ -138,3 +138,12 @@ pub fn Season.possible_crops(self, variety: Variety) -> List<Crop> {
 
   crops
 }
+
+// Returns the last day on which a sowing would ripen, whether or not the gardener is at home.
+pub fn Season.last_date_to_sow(self, variety: Variety) -> Date? {
+  for day in reverse @garden.first_day()..@garden.last_day() + 1 {
+    if @grow(variety, day) is some(crop) { return crop.sow }
+  }
+
+  none
+}

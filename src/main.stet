@@ -1,10 +1,13 @@
 // sow [FILE]
 //
-// Reads a garden from the named JSON file, or from standard input if there's none, and checks it.
+// Reads a garden from the named JSON file, or from standard input if there's none, and prints its
+// sowing plan.
 import cli
 import io
 import system
-import ./garden { Garden, Mistake }
+import ./garden { Garden }
+import ./report
+import ./sowing
 
 // Chooses sowing dates that keep related plants from flowering together.
 data Options { file: cli.File? }
@@ -13,8 +16,7 @@ Options is cli.Cli { file as "FILE" }
 
 fn report_for(source: [u8]) -> Text {
   garden = Garden.from_json(source)
-  garden.check()
-  "The garden has {garden.varieties.size.with_noun("variety", "varieties")}.\n"
+  report.text(garden, sowing.plan(garden))
 }
 
 fn read_input(file: cli.File?) -> List<u8> { io.reader_or_stdin(file?.path()).read_all() }
@@ -27,8 +29,8 @@ fn report_error(exit_code: u8, message: Str) -> u8 {
 fn main() -> u8 {
   options = cli.read<Options>("sow") catch e { return cli.report(e) }
   source = read_input(options.file) catch e { return report_error(2, "{e}") }
-  report = report_for(source) catch e { return report_error(1, "{e}") }
-  io.with_stdout(add => add(report)) catch e {
+  text = report_for(source) catch e { return report_error(1, "{e}") }
+  io.with_stdout(add => add(text)) catch e {
     return report_error(3, "the output is incomplete: {e}")
   }
 

@@ -2,6 +2,7 @@
 import server/scenarios { CommandResult, run_command }
 
 const example: [u8] = embed "../examples/garden.json"
+const example_plan: [u8] = embed "../examples/plan.txt"
 
 fn with_tool(scene: fn()) {
   scenarios.run(main, autostart: false, files: [("garden.json", example.utf8_lossy())], scene)
@@ -14,7 +15,7 @@ fn expect_refusal(from: Str, to: Str, message: Str) {
 }
 
 test "the example is read from a file or from standard input" with scenarios {
-  expected = CommandResult { stdout: "The garden has 5 varieties.\n" }
+  expected = CommandResult { stdout: example_plan.utf8_lossy() }
   with_tool(() => {
     expect run_command("garden.json") == expected
     expect run_command("", input: example.utf8_lossy()) == expected

@@ -18,9 +18,9 @@ expect_text() {
   grep -qF -- "$2" "$1" || { echo "expected '$2' in $1, but got: $(cat "$1")"; exit 1; }
 }
 
-cp "$(dirname "$0")/../examples/garden.json" .
-expect_exit 0 "$PROGRAM" garden.json
-expect_text out '5 varieties'
+examples="$(dirname "$0")/../examples"
+expect_exit 0 "$PROGRAM" "$examples/garden.json"
+diff "$examples/plan.txt" out
 
 echo '{' > broken.json
 expect_exit 1 "$PROGRAM" broken.json

@@ -1,0 +1,8 @@
+Sow         Variety           Flowering                 Seed ripe
+2027-05-01  Golden Bantam     2027-07-09 to 2027-07-19  2027-08-24
+2027-05-01  Painted Mountain  2027-06-29 to 2027-07-10  2027-08-12
+2027-05-01  Zucchini          2027-06-21 to 2027-08-24  2027-08-16
+2027-05-01  Delicata          2027-07-01 to 2027-08-08  2027-08-31
+
+Left out:
+  Luffa: there isn't enough warmth to ripen its seed before the frost

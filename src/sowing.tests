@@ -1,0 +1,20 @@
+import ./samples { days, june, june_garden, variety }
+
+test "a variety with no relatives is sown on the first day at home" {
+  garden = Garden { ..june_garden([variety("a", 30, 50, 100)]), away: [days(1, 3)] }
+  expect plan(garden).outcomes
+    == [:sown(Crop { sow: june(4), flowering: days(7, 9), ripe: june(14) })]
+}
+
+test "a variety that can't ripen is left out, with the reason" {
+  garden = Garden {
+    ..june_garden([variety("slow", 30, 50, 300), variety("missed", 30, 50, 270)]),
+    away: [days(1, 5)],
+  }
+
+  expect plan(garden).outcomes == [:left_out(:too_cool), :left_out(:away(june(3)))]
+}
+
+test "a garden with a mistake gets no plan" {
+  expect plan(june_garden([variety("a", 1, 2, 3, ["b"])])) fails :unknown_relative("a", "b")
+}
