@@ -4,5 +4,9 @@ Sow         Variety           Flowering                 Seed ripe
 2027-05-01  Zucchini          2027-06-21 to 2027-08-24  2027-08-16
 2027-05-01  Delicata          2027-07-01 to 2027-08-08  2027-08-31
 
+Cover, or grow in separate years:
+  Golden Bantam and Painted Mountain: 2027-07-02 to 2027-07-17
+  Zucchini and Delicata: 2027-06-24 to 2027-08-15
+
 Left out:
   Luffa: there isn't enough warmth to ripen its seed before the frost

@@ -1,12 +1,13 @@
 // Writes a plan for a gardener to read.
 import printf
 import unicode
+import ./crossing { Pair }
 import ./garden { Garden }
 import ./sowing { Plan, Reason }
 
 // The plan has to be the one for this garden.
 pub fn text(garden: Garden, plan: Plan) -> Text {
-  sections = [calendar(garden, plan), left_out(garden, plan)]
+  sections = [calendar(garden, plan), covers(garden, plan), left_out(garden, plan)]
   sections.filter(section => not section.is_empty()).join("\n")
 }
 
@@ -23,6 +24,12 @@ fn calendar(garden: Garden, plan: Plan) -> Text {
   rows.sort_by(row => row[0][..])
   rows.insert(0, ["Sow", "Variety", "Flowering", "Seed ripe"])
   unicode.format_table(rows, [])
+}
+
+fn covers(garden: Garden, plan: Plan) -> Text {
+  lines =
+    plan.covers.map(cover => "{names_of(garden, cover.pair)}: {cover.days.from} to {cover.days.to}")
+  section("Cover, or grow in separate years", lines)
 }
 
 fn left_out(garden: Garden, plan: Plan) -> Text {
@@ -45,6 +52,10 @@ fn explain(reason: Reason) -> Text {
 fn section(title: Str, lines: [Text]) -> Text {
   if lines.is_empty() { return "" }
   "{title}:\n" + lines.map(line => "  {line}\n").join("")
+}
+
+fn names_of(garden: Garden, pair: Pair) -> Text {
+  "{name_of(garden, pair.first)} and {name_of(garden, pair.second)}"
 }
 
 fn name_of(garden: Garden, position: Int) -> Text {

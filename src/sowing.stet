@@ -1,5 +1,7 @@
 // The library's entry point: `plan` chooses the sowing dates for a garden.
 import time { Date }
+import ./calendar { Span }
+import ./crossing { Pair, can_cross, is_near, whole_days_between }
 import ./garden { Garden, Variety }
 import ./growth { Crop, Season, is_fit_to_sow, is_sound }
 
@@ -9,8 +11,40 @@ pub type Reason =
 
 pub type Outcome = sown(Crop) | left_out(Reason)
 
+// Two relatives that need covers on these days, or else separate years.
+pub data Cover { pair: Pair, days: Span }
+
 pub data Plan {
   outcomes: List<Outcome>,  // One for each of the garden's varieties, in the same order.
+  covers: List<Cover>,
+}
+
+// The varieties at these positions are both sown, with fewer than the gap's days between their
+// flowering.
+spec fn flower_too_close(garden: Garden, outcomes: [Outcome], i: Int, j: Int) -> Bool {
+  outcomes.get(i) is some(:sown(a))
+    and outcomes.get(j) is some(:sown(b))
+    and whole_days_between(a.flowering, b.flowering) < garden.gap_days
+}
+
+// The variety at this position is in flower on this day, or within `margin` days of it.
+spec fn is_in_flower(outcomes: [Outcome], i: Int, day: Int, margin: Int) -> Bool {
+  outcomes.get(i) is some(:sown(crop)) and is_near(day, crop.flowering, margin)
+}
+
+// The cover's pair can cross and is too close, and its days are those within the gap of both.
+spec fn is_called_for(garden: Garden, outcomes: [Outcome], cover: Cover) -> Bool {
+  can_cross(garden, cover.pair.first, cover.pair.second)
+    and flower_too_close(garden, outcomes, cover.pair.first, cover.pair.second)
+    and every day in garden.first_day()..garden.last_day() + 1 {
+      cover.days.has(day)
+        == (is_in_flower(outcomes, cover.pair.first, day, garden.gap_days)
+          and is_in_flower(outcomes, cover.pair.second, day, garden.gap_days))
+    }
+}
+
+spec fn is_for(cover: Cover, i: Int, j: Int) -> Bool {
+  cover.pair.first == min(i, j) and cover.pair.second == max(i, j)
 }
 
 // Fails with a `garden.Mistake` if the garden has one.
@@ -33,8 +67,55 @@ pub fn plan(garden: Garden) -> Plan {
     }
   }
 
+  // Relatives that are closer than the gap are flagged, and no other pair is.
+  claim if succeeds {
+    every i: Int, j: Int {
+      if i != j and can_cross(garden, i, j) and flower_too_close(garden, result.outcomes, i, j) {
+        any cover in result.covers { is_for(cover, i, j) }
+      }
+    }
+  }
+
+  claim if succeeds {
+    every cover in result.covers { is_called_for(garden, result.outcomes, cover) }
+  }
+
+  // The harm that must never happen: a day on which two relatives are both in flower, uncovered.
+  claim if succeeds {
+    every i: Int, j: Int, day: Int {
+      if i != j
+          and can_cross(garden, i, j)
+          and is_in_flower(result.outcomes, i, day, 0)
+          and is_in_flower(result.outcomes, j, day, 0) {
+        any cover in result.covers { is_for(cover, i, j) and cover.days.has(day) }
+      }
+    }
+  }
+
   season = Season.of(garden)
-  Plan { outcomes: garden.varieties.map(variety => outcome_of(season, variety)) }
+  outcomes = garden.varieties.map(variety => outcome_of(season, variety))
+  covers = covers_for(garden, outcomes, crossing.related_pairs(garden))
+  Plan { outcomes, covers }
+}
+
+fn covers_for(garden: Garden, outcomes: [Outcome], related: [Pair]) -> List<Cover> {
+  proved require every pair in related { can_cross(garden, pair.first, pair.second) }
+  claim every cover in result { is_called_for(garden, outcomes, cover) }
+  claim every pair in related {
+    if flower_too_close(garden, outcomes, pair.first, pair.second) {
+      any cover in result { cover.pair == pair }
+    }
+  }
+
+  var covers = List<Cover>()
+  for pair in related {
+    :sown(a) = outcomes[pair.first] else continue
+    :sown(b) = outcomes[pair.second] else continue
+    if crossing.are_apart(a.flowering, b.flowering, garden.gap_days) { continue }
+    covers.push(Cover { pair, days: crossing.days_to_cover(garden, a.flowering, b.flowering) })
+  }
+
+  covers
 }
 
 fn outcome_of(season: Season, variety: Variety) -> Outcome {

@@ -18,3 +18,22 @@ test "a variety that can't ripen is left out, with the reason" {
 test "a garden with a mistake gets no plan" {
   expect plan(june_garden([variety("a", 1, 2, 3, ["b"])])) fails :unknown_relative("a", "b")
 }
+
+test "relatives that must flower together are flagged, and other varieties aren't" {
+  garden = june_garden([
+    variety("a", 30, 80, 290),
+    variety("stranger", 30, 80, 290),
+    variety("b", 60, 120, 290, ["a", "left out"]),
+    variety("left out", 30, 80, 999),
+  ])
+  expect plan(garden).covers == [Cover { pair: Pair { first: 0, second: 2 }, days: days(5, 11) }]
+}
+
+test "relatives with exactly the gap between them need no cover" {
+  expect plan(june_garden([variety("a", 30, 50, 290), variety("b", 80, 90, 290, ["a"])])).covers
+    .is_empty()
+  expect plan(june_garden([
+    variety("a", 30, 50, 290),
+    variety("b", 70, 90, 290, ["a"]),
+  ])).covers.size == 1
+}

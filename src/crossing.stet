@@ -1,0 +1,71 @@
+// Which varieties can cross, and when their flowering is too close.
+import time { Date }
+import ./calendar { Span }
+import ./garden { GapDays, Garden }
+
+// Two varieties, by their positions in the garden's list.
+pub data Pair { first: Size, second: Size } where first < second
+
+pub spec fn can_cross(garden: Garden, i: Int, j: Int) -> Bool {
+  0 <= i < garden.varieties.size
+    and 0 <= j < garden.varieties.size
+    and (garden.varieties[i].relatives.has(garden.varieties[j].name)
+      or garden.varieties[j].relatives.has(garden.varieties[i].name))
+}
+
+// Returns each pair that can cross, once. It's enough for one of the two to name the other.
+pub fn related_pairs(garden: Garden) -> List<Pair> {
+  claim every pair in result { can_cross(garden, pair.first, pair.second) }
+  claim every i in 0..garden.varieties.size {
+    every j in i + 1..garden.varieties.size {
+      if can_cross(garden, i, j) {
+        any pair in result { pair.first == i and pair.second == j }
+      }
+    }
+  }
+
+  var pairs = List<Pair>()
+  for first, a in garden.varieties {
+    for second in first + 1..garden.varieties.size {
+      b = garden.varieties[second]
+      if a.relatives.has(b.name) or b.relatives.has(a.name) { pairs.push(Pair { first, second }) }
+    }
+  }
+
+  pairs
+}
+
+// Counts the days after one span has ended and before the other begins. It's negative if they
+// overlap.
+pub spec fn whole_days_between(a: Span, b: Span) -> Int {
+  if a.from.day_number() <= b.from.day_number() {
+    b.from.day_number() - a.to.day_number() - 1
+  } else {
+    a.from.day_number() - b.to.day_number() - 1
+  }
+}
+
+pub fn are_apart(a: Span, b: Span, gap: GapDays) -> Bool {
+  claim result == (whole_days_between(a, b) >= gap)
+
+  time.days_between(a.to, b.from) > gap or time.days_between(b.to, a.from) > gap
+}
+
+pub spec fn is_near(day: Int, span: Span, gap: Int) -> Bool {
+  span.from.day_number() - gap <= day <= span.to.day_number() + gap
+}
+
+// Returns the days of the season that are within the gap of both flowering spans. The spans have to
+// be in the season, and not apart.
+pub fn days_to_cover(garden: Garden, a: Span, b: Span) -> Span {
+  claim every day in garden.first_day()..garden.last_day() + 1 {
+    result.has(day) == (is_near(day, a, garden.gap_days) and is_near(day, b, garden.gap_days))
+  }
+
+  both_begun = max(a.from.day_number(), b.from.day_number())
+  one_ended = min(a.to.day_number(), b.to.day_number())
+  Span {
+    from: Date.from_day_number(both_begun - min(garden.gap_days, both_begun - garden.first_day())),
+    to: Date.from_day_number(one_ended + min(garden.gap_days, garden.last_day() - one_ended)),
+  }
+}
