@@ -2,8 +2,10 @@
 import time { Date }
 import ./calendar { Span }
 import ./crossing { Pair, can_cross, is_near, whole_days_between }
-import ./garden { Garden, Variety }
+import ./garden { GapDays, Garden, Variety }
 import ./growth { Crop, Season, is_fit_to_sow, is_sound }
+import ./groups
+import ./settle
 
 pub type Reason =
   | too_cool            // No sowing after the spring frost would ripen.
@@ -93,9 +95,31 @@ pub fn plan(garden: Garden) -> Plan {
   }
 
   season = Season.of(garden)
-  outcomes = garden.varieties.map(variety => outcome_of(season, variety))
-  covers = covers_for(garden, outcomes, crossing.related_pairs(garden))
-  Plan { outcomes, covers }
+  crops = garden.varieties.map(variety => season.possible_crops(variety))
+  related = crossing.related_pairs(garden)
+
+  // The search only picks among sound crops, and the covers are worked out from what it picked. So
+  // a mistake in the search could cost covers, but couldn't break a rule.
+  picks = choose(crops, related, garden.gap_days)
+  outcomes =
+    List.filled_by(crops.size, i => outcome_of(season, garden.varieties[i], crops[i], picks[i]))
+  Plan { outcomes, covers: covers_for(garden, outcomes, related) }
+}
+
+// Returns, for each variety that has possible crops, the position of the one to grow.
+fn choose(crops: [List<Crop>], related: [Pair], gap: GapDays) -> List<Size> {
+  pairs =
+    related.filter(pair => not crops[pair.first].is_empty() and not crops[pair.second].is_empty())
+  var chosen = List<Size>.filled(crops.size, 0)
+  for group in groups.split(crops, pairs, gap) {
+    var picks = settle.first_picks(group)
+    settle.settle(group, edit picks)
+    for i, member in group.members {
+      chosen[member.variety] = picks[i] else panic("every member has a date")
+    }
+  }
+
+  chosen
 }
 
 fn covers_for(garden: Garden, outcomes: [Outcome], related: [Pair]) -> List<Cover> {
@@ -118,9 +142,8 @@ fn covers_for(garden: Garden, outcomes: [Outcome], related: [Pair]) -> List<Cove
   covers
 }
 
-fn outcome_of(season: Season, variety: Variety) -> Outcome {
-  crops = season.possible_crops(variety)
-  if crops.is_empty() { :left_out(why_left_out(season, variety)) } else { :sown(crops[0]) }
+fn outcome_of(season: Season, variety: Variety, crops: [Crop], pick: Size) -> Outcome {
+  if crops.is_empty() { :left_out(why_left_out(season, variety)) } else { :sown(crops[pick]) }
 }
 
 fn why_left_out(season: Season, variety: Variety) -> Reason {

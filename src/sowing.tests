@@ -37,3 +37,24 @@ test "relatives with exactly the gap between them need no cover" {
     variety("b", 70, 90, 290, ["a"]),
   ])).covers.size == 1
 }
+
+fn sowing_dates(planned: Plan) -> List<Date?> {
+  planned.outcomes.map(outcome => if outcome is :sown(crop) { crop.sow } else { none })
+}
+
+test "a relative is sown just late enough to leave the gap" {
+  planned = plan(june_garden([variety("a", 30, 50, 100), variety("b", 30, 50, 100, ["a"])]))
+  expect sowing_dates(planned) == [june(1), june(6)]
+  expect planned.covers.is_empty()
+}
+
+test "a delayed sowing waits until the gardener is back" {
+  garden = june_garden([variety("a", 30, 50, 100), variety("b", 30, 50, 100, ["a"])])
+  expect sowing_dates(plan(Garden { ..garden, away: [days(4, 9)] })) == [june(1), june(10)]
+}
+
+test "a sowing isn't delayed past ripening to save a cover" {
+  planned = plan(june_garden([variety("a", 30, 50, 250), variety("b", 30, 50, 250, ["a"])]))
+  expect sowing_dates(planned) == [june(1), june(1)]
+  expect planned.covers.size == 1
+}
