@@ -5,7 +5,7 @@ Sow         Variety           Flowering                 Seed ripe
 2027-05-21  Golden Bantam     2027-07-18 to 2027-07-29  2027-09-03
 
 Cover, or grow in separate years:
-  Zucchini and Delicata: 2027-06-24 to 2027-08-15
+  Zucchini and Delicata: 2027-06-24 to 2027-08-15 (no dates part them)
 
 Left out:
   Luffa: there isn't enough warmth to ripen its seed before the frost

@@ -2,6 +2,7 @@
 import time { Date }
 import ./calendar { Span }
 import ./garden { GapDays, Garden }
+import ./growth { Crop }
 
 // Two varieties, by their positions in the garden's list.
 pub data Pair { first: Size, second: Size } where first < second
@@ -49,6 +50,14 @@ pub fn are_apart(a: Span, b: Span, gap: GapDays) -> Bool {
   claim result == (whole_days_between(a, b) >= gap)
 
   time.days_between(a.to, b.from) > gap or time.days_between(b.to, a.from) > gap
+}
+
+// Says whether any two of these varieties' possible crops are apart. Their best chance is for one
+// to be sown as early as it can, and the other as late.
+pub fn can_be_parted(a: [Crop], b: [Crop], gap: GapDays) -> Bool {
+  if a.is_empty() or b.is_empty() { return false }
+  are_apart(a[0].flowering, b[b.size - 1].flowering, gap)
+    or are_apart(b[0].flowering, a[a.size - 1].flowering, gap)
 }
 
 pub spec fn is_near(day: Int, span: Span, gap: Int) -> Bool {

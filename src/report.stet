@@ -3,7 +3,7 @@ import printf
 import unicode
 import ./crossing { Pair }
 import ./garden { Garden }
-import ./sowing { Plan, Reason }
+import ./sowing { Cover, Plan, Reason }
 
 // The plan has to be the one for this garden.
 pub fn text(garden: Garden, plan: Plan) -> Text {
@@ -27,9 +27,12 @@ fn calendar(garden: Garden, plan: Plan) -> Text {
 }
 
 fn covers(garden: Garden, plan: Plan) -> Text {
-  lines =
-    plan.covers.map(cover => "{names_of(garden, cover.pair)}: {cover.days.from} to {cover.days.to}")
-  section("Cover, or grow in separate years", lines)
+  section("Cover, or grow in separate years", plan.covers.map(cover => cover_line(garden, cover)))
+}
+
+fn cover_line(garden: Garden, cover: Cover) -> Text {
+  why = if cover.is_unavoidable { "no dates part them" } else { "crowded by other relatives" }
+  "{names_of(garden, cover.pair)}: {cover.days.from} to {cover.days.to} ({why})"
 }
 
 fn left_out(garden: Garden, plan: Plan) -> Text {

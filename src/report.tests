@@ -24,3 +24,17 @@ test "a name can't add a line or an escape to the report" {
   report = report_on(june_garden([variety("a\nb\u{1b}", 30, 50, 100), variety("c\nd", 1, 2, 999)]))
   expect report.contains("a\u{fffd}b\u{fffd}") and report.contains("c\u{fffd}d")
 }
+
+test "a pair that could be parted by itself is called crowded" {
+  garden = june_garden(["a", "b", "c"].map(name => variety(name, 30, 50, 220, ["a", "b"])))
+  expect report_on(garden) == """
+    Sow         Variety  Flowering                 Seed ripe
+    2027-06-01  a        2027-06-04 to 2027-06-06  2027-06-23
+    2027-06-01  c        2027-06-04 to 2027-06-06  2027-06-23
+    2027-06-06  b        2027-06-09 to 2027-06-11  2027-06-28
+
+    Cover, or grow in separate years:
+      a and c: 2027-06-02 to 2027-06-08 (crowded by other relatives)
+
+    """
+}

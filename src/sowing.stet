@@ -14,7 +14,11 @@ pub type Reason =
 pub type Outcome = sown(Crop) | left_out(Reason)
 
 // Two relatives that need covers on these days, or else separate years.
-pub data Cover { pair: Pair, days: Span }
+pub data Cover {
+  pair: Pair,
+  days: Span,
+  is_unavoidable: Bool,  // No dates would part these two, even with no other varieties.
+}
 
 pub data Plan {
   outcomes: List<Outcome>,  // One for each of the garden's varieties, in the same order.
@@ -103,13 +107,13 @@ pub fn plan(garden: Garden) -> Plan {
   picks = choose(crops, related, garden.gap_days)
   outcomes =
     List.filled_by(crops.size, i => outcome_of(season, garden.varieties[i], crops[i], picks[i]))
-  Plan { outcomes, covers: covers_for(garden, outcomes, related) }
+  Plan { outcomes, covers: covers_for(garden, crops, outcomes, related) }
 }
 
 // Returns, for each variety that has possible crops, the position of the one to grow.
 fn choose(crops: [List<Crop>], related: [Pair], gap: GapDays) -> List<Size> {
-  pairs =
-    related.filter(pair => not crops[pair.first].is_empty() and not crops[pair.second].is_empty())
+  // The other pairs come out the same whatever is chosen.
+  pairs = related.filter(pair => crossing.can_be_parted(crops[pair.first], crops[pair.second], gap))
   var chosen = List<Size>.filled(crops.size, 0)
   for group in groups.split(crops, pairs, gap) {
     var picks = settle.first_picks(group)
@@ -122,7 +126,12 @@ fn choose(crops: [List<Crop>], related: [Pair], gap: GapDays) -> List<Size> {
   chosen
 }
 
-fn covers_for(garden: Garden, outcomes: [Outcome], related: [Pair]) -> List<Cover> {
+fn covers_for(
+  garden: Garden,
+  crops: [List<Crop>],
+  outcomes: [Outcome],
+  related: [Pair],
+) -> List<Cover> {
   proved require every pair in related { can_cross(garden, pair.first, pair.second) }
   claim every cover in result { is_called_for(garden, outcomes, cover) }
   claim every pair in related {
@@ -136,7 +145,9 @@ fn covers_for(garden: Garden, outcomes: [Outcome], related: [Pair]) -> List<Cove
     :sown(a) = outcomes[pair.first] else continue
     :sown(b) = outcomes[pair.second] else continue
     if crossing.are_apart(a.flowering, b.flowering, garden.gap_days) { continue }
-    covers.push(Cover { pair, days: crossing.days_to_cover(garden, a.flowering, b.flowering) })
+    days = crossing.days_to_cover(garden, a.flowering, b.flowering)
+    could_part = crossing.can_be_parted(crops[pair.first], crops[pair.second], garden.gap_days)
+    covers.push(Cover { pair, days, is_unavoidable: not could_part })
   }
 
   covers

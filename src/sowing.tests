@@ -26,7 +26,8 @@ test "relatives that must flower together are flagged, and other varieties aren'
     variety("b", 60, 120, 290, ["a", "left out"]),
     variety("left out", 30, 80, 999),
   ])
-  expect plan(garden).covers == [Cover { pair: Pair { first: 0, second: 2 }, days: days(5, 11) }]
+  expect plan(garden).covers
+    == [Cover { pair: Pair { first: 0, second: 2 }, days: days(5, 11), is_unavoidable: true }]
 }
 
 test "relatives with exactly the gap between them need no cover" {
@@ -57,4 +58,9 @@ test "a sowing isn't delayed past ripening to save a cover" {
   planned = plan(june_garden([variety("a", 30, 50, 250), variety("b", 30, 50, 250, ["a"])]))
   expect sowing_dates(planned) == [june(1), june(1)]
   expect planned.covers.size == 1
+}
+
+test "of three relatives with room for two, one pair is flagged as crowded" {
+  planned = plan(june_garden(["a", "b", "c"].map(name => variety(name, 30, 50, 220, ["a", "b"]))))
+  expect planned.covers.map(cover => cover.is_unavoidable) == [false]
 }
