@@ -76,3 +76,19 @@ pub fn Group.clashes_by_bloom(self, member: Size, picks: Picks) -> List<Int> {
   for i in 1..counts.size { counts[i] += counts[i - 1] }
   counts
 }
+
+// Roughly what `clashes_by_bloom` costs. Searches count steps and not time, so that a garden gets
+// the same plan on every machine.
+pub fn Group.steps_to_count(self, member: Size) -> Int {
+  @members[member].blooms.size + 8 * @members[member].rivals.size + 20
+}
+
+// Counts the pairs of rivals that are too close. Every member has to have a date.
+pub fn Group.clashes(self, picks: Picks) -> Int {
+  var from_both_sides = 0
+  for member, pick in picks {
+    from_both_sides += @clashes_by_bloom(member, picks)[pick else panic("every member has a date")]
+  }
+
+  from_both_sides / 2
+}

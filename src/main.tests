@@ -22,6 +22,22 @@ test "the example is read from a file or from standard input" with scenarios {
   })
 }
 
+test "the plan says so if the effort ran out" with scenarios {
+  // These three corns can all be parted, but not by moving one at a time.
+  crowded = example.utf8_lossy()
+    .replace(`"Luffa",`, `"Hopi Blue", "relatives": ["Golden Bantam", "Painted Mountain"],`)
+    .replace(
+      `900, "last_flower": 1400, "ripe_seed": 1900`,
+      `550, "last_flower": 690, "ripe_seed": 1150`,
+    )
+  with_tool(() => {
+    hurried = run_command("--effort 0", input: crowded).stdout
+    expect hurried.contains("crowded by other") and hurried.contains("The search stopped early")
+    thorough = run_command("", input: crowded).stdout
+    expect not thorough.contains("crowded by other") and not thorough.contains("stopped early")
+  })
+}
+
 test "a missing file and a wrong option exit with 2" with scenarios {
   with_tool(() => {
     expect run_command("x")
@@ -71,5 +87,5 @@ test "a damaged file gets a report or a refusal, and never a panic" (position: u
   var source = copy example
   at = Int(position) % source.size
   if byte is some(changed) { source[at] = changed } else { source.truncate(at) }
-  _ = report_for(source) catch _ { return }
+  _ = report_for(source, 1) catch _ { return }
 }

@@ -7,7 +7,7 @@ import ./sowing { Cover, Plan, Reason }
 
 // The plan has to be the one for this garden.
 pub fn text(garden: Garden, plan: Plan) -> Text {
-  sections = [calendar(garden, plan), covers(garden, plan), left_out(garden, plan)]
+  sections = [calendar(garden, plan), covers(garden, plan), caveat(plan), left_out(garden, plan)]
   sections.filter(section => not section.is_empty()).join("\n")
 }
 
@@ -33,6 +33,11 @@ fn covers(garden: Garden, plan: Plan) -> Text {
 fn cover_line(garden: Garden, cover: Cover) -> Text {
   why = if cover.is_unavoidable { "no dates part them" } else { "crowded by other relatives" }
   "{names_of(garden, cover.pair)}: {cover.days.from} to {cover.days.to} ({why})"
+}
+
+fn caveat(plan: Plan) -> Text {
+  if plan.has_fewest_covers { return "" }
+  "The search stopped early, so other dates may need fewer covers. A higher --effort looks longer.\n"
 }
 
 fn left_out(garden: Garden, plan: Plan) -> Text {

@@ -2,6 +2,7 @@
 import time { Date }
 import ./calendar { Span }
 import ./crossing { Pair, can_cross, is_near, whole_days_between }
+import ./exhaust
 import ./garden { GapDays, Garden, Variety }
 import ./growth { Crop, Season, is_fit_to_sow, is_sound }
 import ./groups
@@ -23,7 +24,13 @@ pub data Cover {
 pub data Plan {
   outcomes: List<Outcome>,  // One for each of the garden's varieties, in the same order.
   covers: List<Cover>,
+  has_fewest_covers: Bool,  // False if the effort ran out before the search could be sure.
 }
+
+// How long to search each group of relatives, in millions of steps.
+pub type Effort = u32
+
+pub const default_effort: Effort = 200
 
 // The varieties at these positions are both sown, with fewer than the gap's days between their
 // flowering.
@@ -54,7 +61,7 @@ spec fn is_for(cover: Cover, i: Int, j: Int) -> Bool {
 }
 
 // Fails with a `garden.Mistake` if the garden has one.
-pub fn plan(garden: Garden) -> Plan {
+pub fn plan(garden: Garden, effort: Effort = default_effort) -> Plan {
   claim if succeeds { result.outcomes.size == garden.varieties.size }
 
   // Each crop is sown at home and after the spring frost, and ripens before the autumn frost.
@@ -104,26 +111,34 @@ pub fn plan(garden: Garden) -> Plan {
 
   // The search only picks among sound crops, and the covers are worked out from what it picked. So
   // a mistake in the search could cost covers, but couldn't break a rule.
-  picks = choose(crops, related, garden.gap_days)
+  (picks, has_fewest_covers) = choose(crops, related, garden.gap_days, effort)
   outcomes =
     List.filled_by(crops.size, i => outcome_of(season, garden.varieties[i], crops[i], picks[i]))
-  Plan { outcomes, covers: covers_for(garden, crops, outcomes, related) }
+  Plan { outcomes, covers: covers_for(garden, crops, outcomes, related), has_fewest_covers }
 }
 
-// Returns, for each variety that has possible crops, the position of the one to grow.
-fn choose(crops: [List<Crop>], related: [Pair], gap: GapDays) -> List<Size> {
+// Returns, for each variety that has possible crops, the position of the one to grow, and whether
+// no other choice needs fewer covers.
+fn choose(
+  crops: [List<Crop>],
+  related: [Pair],
+  gap: GapDays,
+  effort: Effort,
+) -> (List<Size>, Bool) {
   // The other pairs come out the same whatever is chosen.
   pairs = related.filter(pair => crossing.can_be_parted(crops[pair.first], crops[pair.second], gap))
-  var chosen = List<Size>.filled(crops.size, 0)
+  var chosen = List<Size>.filled(crops.size, 0), is_best = true
   for group in groups.split(crops, pairs, gap) {
     var picks = settle.first_picks(group)
+    settle.settle(group, edit picks)
+    if not exhaust.improve(group, edit picks, Int(effort) * 1_000_000) { is_best = false }
     settle.settle(group, edit picks)
     for i, member in group.members {
       chosen[member.variety] = picks[i] else panic("every member has a date")
     }
   }
 
-  chosen
+  (chosen, is_best)
 }
 
 fn covers_for(
