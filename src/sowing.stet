@@ -5,8 +5,9 @@ import ./crossing { Pair, can_cross, is_near, whole_days_between }
 import ./exhaust
 import ./garden { GapDays, Garden, Variety }
 import ./growth { Crop, Season, is_fit_to_sow, is_sound }
-import ./groups
+import ./groups { Group, Picks }
 import ./settle
+import ./shake
 
 pub type Reason =
   | too_cool            // No sowing after the spring frost would ripen.
@@ -30,7 +31,7 @@ pub data Plan {
 // How long to search each group of relatives, in millions of steps.
 pub type Effort = u32
 
-pub const default_effort: Effort = 200
+pub const default_effort: Effort = 400
 
 // The varieties at these positions are both sown, with fewer than the gap's days between their
 // flowering.
@@ -129,16 +130,25 @@ fn choose(
   pairs = related.filter(pair => crossing.can_be_parted(crops[pair.first], crops[pair.second], gap))
   var chosen = List<Size>.filled(crops.size, 0), is_best = true
   for group in groups.split(crops, pairs, gap) {
-    var picks = settle.first_picks(group)
-    settle.settle(group, edit picks)
-    if not exhaust.improve(group, edit picks, Int(effort) * 1_000_000) { is_best = false }
-    settle.settle(group, edit picks)
+    (picks, is_sure) = search(group, effort)
+    if not is_sure { is_best = false }
     for i, member in group.members {
       chosen[member.variety] = picks[i] else panic("every member has a date")
     }
   }
 
   (chosen, is_best)
+}
+
+// The quick searches come first, since a good answer lets the full one skip more.
+fn search(group: Group, effort: Effort) -> (Picks, Bool) {
+  half_the_steps = Int(effort) * 1_000_000 / 2
+  var picks = settle.first_picks(group)
+  settle.settle(group, edit picks)
+  shake.improve(group, edit picks, half_the_steps)
+  is_sure = exhaust.improve(group, edit picks, half_the_steps)
+  settle.settle(group, edit picks)
+  (picks, is_sure)
 }
 
 fn covers_for(

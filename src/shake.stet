@@ -1,0 +1,65 @@
+// Improves the dates of a group that's too large to search in full, by taking a few members out at
+// a time and putting them back.
+import random
+import ./groups { Group, Picks }
+
+const seed = 1  // It's fixed, so that a garden always gets the same plan.
+const most_taken_out = 6
+const patience = 1000  // Rounds for each member, since the last gain, before the rest are skipped.
+
+// Never adds to the number of clashes. Every member has to have a date.
+pub fn improve(group: Group, edit picks: Picks, steps: Int) {
+  var rng = random.new(seed), clashes = group.clashes(picks), steps_left = steps, idle_rounds = 0
+  while clashes > 0 and steps_left > 0 and idle_rounds < patience * picks.size {
+    moved = a_few_neighbors(group, edit rng)
+    gain = try_moving(group, edit picks, moved, edit rng)
+    clashes -= gain
+    idle_rounds = if gain > 0 { 0 } else { idle_rounds + 1 }
+    steps_left -= moved.sum(member => 2 * group.steps_to_count(member))
+  }
+}
+
+// Takes a short random walk from rival to rival.
+fn a_few_neighbors(group: Group, edit rng: random.Rng) -> List<Size> {
+  var member: Size = rng.below(group.members.size), found = List<Size>()
+  for _ in 0..rng.between(1, most_taken_out) {
+    _ = found.push_unique(member)
+    member = rng.choice(group.members[member].rivals) else break
+  }
+
+  found
+}
+
+// Gives these members new dates, unless that adds clashes. Returns how many it has removed. Changes
+// that gain nothing are kept, since they make room for later ones.
+fn try_moving(group: Group, edit picks: Picks, members: [Size], edit rng: random.Rng) -> Int {
+  before = members.map(member => picks[member])
+  var gain = 0
+  for member in members {
+    pick = picks[member].take() else panic("every member has a date")
+    gain += group.clashes_by_bloom(member, picks)[pick]
+  }
+
+  for member in members {
+    counts = group.clashes_by_bloom(member, picks)
+    pick = rng.choice(snug_best(counts)) else panic("a member has at least one bloom")
+    picks[member] = pick
+    gain -= counts[pick]
+  }
+
+  if gain >= 0 { return gain }
+  for i, member in members { picks[member] = before[i] }
+  0
+}
+
+// Returns the ends of each run of blooms with the fewest clashes. The middle would waste room.
+fn snug_best(counts: [Int]) -> List<Size> {
+  fewest = counts.min() else return []
+  var ends = List<Size>()
+  for i, count in counts {
+    if count != fewest { continue }
+    if counts.get(i - 1) != fewest or counts.get(i + 1) != fewest { ends.push(i) }
+  }
+
+  ends
+}
