@@ -2,7 +2,8 @@
 
 ## Open questions about the spec
 - **Is a relative's relative a relative?** Taken as no, since crossing doesn't always carry over
-  between species. Two varieties can cross if either one names the other.
+  between species. Two varieties can cross if either one names the other. In case the gardener
+  meant more, the plan lists any two that share a relative and flower too close.
 - **What is warmth?** Taken as degree-days, on one scale for the whole garden. A variety has no base
   temperature of its own.
 - **Can anything be sown before the last spring frost,** indoors or because it's hardy? Taken as no.

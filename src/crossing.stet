@@ -36,6 +36,26 @@ pub fn related_pairs(garden: Garden) -> List<Pair> {
   pairs
 }
 
+// Returns the pairs that have a relative in common, and aren't related themselves.
+pub fn indirect_pairs(variety_count: Size, related: [Pair]) -> List<Pair> {
+  var relatives = List.filled(variety_count, Set<Size>())
+  for pair in related {
+    _ = relatives[pair.first].add(pair.second)
+    _ = relatives[pair.second].add(pair.first)
+  }
+
+  var pairs = List<Pair>()
+  for first, own in relatives {
+    for second in first + 1..variety_count {
+      if not own.has(second) and own.has_any(relatives[second]) {
+        pairs.push(Pair { first, second })
+      }
+    }
+  }
+
+  pairs
+}
+
 // Counts the days after one span has ended and before the other begins. It's negative if they
 // overlap.
 pub spec fn whole_days_between(a: Span, b: Span) -> Int {

@@ -73,11 +73,13 @@ fn World.is_close(self, a: Growth, b: Growth) -> Bool {
   false
 }
 
+fn World.are_related(self, i: Int, j: Int) -> Bool { @plants[i].names[j] or @plants[j].names[i] }
+
 fn World.close_pairs(self, grown: [Growth?]) -> List<(Int, Int)> {
   var pairs = List<(Int, Int)>()
   for i in 0..grown.size {
     for j in i + 1..grown.size {
-      if not (@plants[i].names[j] or @plants[j].names[i]) { continue }
+      if not @are_related(i, j) { continue }
       if grown[i] is some(a) and grown[j] is some(b) and @is_close(a, b) { pairs.push((i, j)) }
     }
   }
@@ -126,6 +128,15 @@ fn World.expect_plan(self, plan: Plan) {
     firsts = @allowed(@plants[cover.pair.first])
     seconds = @allowed(@plants[cover.pair.second])
     expect cover.is_unavoidable == firsts.all(a => seconds.all(b => @is_close(a, b)))
+  }
+
+  for i in 0..4 {
+    for j in i + 1..4 {
+      is_close = grown[i] is some(a) and grown[j] is some(b) and @is_close(a, b)
+      shares_one = [0, 1, 2, 3].any(k => @are_related(i, k) and @are_related(j, k))
+      expect plan.doubtful.any(pair => pair.first == i and pair.second == j)
+        == (is_close and shares_one and not @are_related(i, j))
+    }
   }
 
   // Sowing any one variety earlier would cost a cover.

@@ -7,7 +7,13 @@ import ./sowing { Cover, Plan, Reason }
 
 // The plan has to be the one for this garden.
 pub fn text(garden: Garden, plan: Plan) -> Text {
-  sections = [calendar(garden, plan), covers(garden, plan), caveat(plan), left_out(garden, plan)]
+  sections = [
+    calendar(garden, plan),
+    covers(garden, plan),
+    caveat(plan),
+    doubtful(garden, plan),
+    left_out(garden, plan),
+  ]
   sections.filter(section => not section.is_empty()).join("\n")
 }
 
@@ -38,6 +44,11 @@ fn cover_line(garden: Garden, cover: Cover) -> Text {
 fn caveat(plan: Plan) -> Text {
   if plan.has_fewest_covers { return "" }
   "The search stopped early, so other dates may need fewer covers. A higher --effort looks longer.\n"
+}
+
+fn doubtful(garden: Garden, plan: Plan) -> Text {
+  title = "Not kept apart, though they share a relative (list them as relatives if they can cross)"
+  section(title, plan.doubtful.map(pair => names_of(garden, pair)))
 }
 
 fn left_out(garden: Garden, plan: Plan) -> Text {

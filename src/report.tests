@@ -38,3 +38,17 @@ test "a pair that could be parted by itself is called crowded" {
 
     """
 }
+
+test "two that flower together and only share a relative are pointed out" {
+  garden = june_garden([
+    variety("a", 30, 50, 100, ["b", "c"]),
+    variety("b", 30, 50, 100),
+    variety("c", 30, 50, 100),
+  ])
+  expect report_on(garden).ends_with("""
+
+    Not kept apart, though they share a relative (list them as relatives if they can cross):
+      b and c
+
+    """)
+}

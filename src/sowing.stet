@@ -26,6 +26,10 @@ pub data Plan {
   outcomes: List<Outcome>,  // One for each of the garden's varieties, in the same order.
   covers: List<Cover>,
   has_fewest_covers: Bool,  // False if the effort ran out before the search could be sure.
+
+  // Pairs that flower too close and share a relative, but aren't listed as relatives themselves.
+  // They're treated as unable to cross, which the gardener should confirm.
+  doubtful: List<Pair>,
 }
 
 // How long to search each group of relatives, in millions of steps.
@@ -115,7 +119,9 @@ pub fn plan(garden: Garden, effort: Effort = default_effort) -> Plan {
   (picks, has_fewest_covers) = choose(crops, related, garden.gap_days, effort)
   outcomes =
     List.filled_by(crops.size, i => outcome_of(season, garden.varieties[i], crops[i], picks[i]))
-  Plan { outcomes, covers: covers_for(garden, crops, outcomes, related), has_fewest_covers }
+  covers = covers_for(garden, crops, outcomes, related)
+  doubtful = doubtful_pairs(outcomes, related, garden.gap_days)
+  Plan { outcomes, covers, has_fewest_covers, doubtful }
 }
 
 // Returns, for each variety that has possible crops, the position of the one to grow, and whether
@@ -176,6 +182,14 @@ fn covers_for(
   }
 
   covers
+}
+
+fn doubtful_pairs(outcomes: [Outcome], related: [Pair], gap: GapDays) -> List<Pair> {
+  crossing.indirect_pairs(outcomes.size, related).filter(pair => {
+    :sown(a) = outcomes[pair.first] else return false
+    :sown(b) = outcomes[pair.second] else return false
+    not crossing.are_apart(a.flowering, b.flowering, gap)
+  })
 }
 
 fn outcome_of(season: Season, variety: Variety, crops: [Crop], pick: Size) -> Outcome {
