@@ -28,5 +28,8 @@ expect_exit 1 "$PROGRAM" broken.json
 expect_exit 2 "$PROGRAM" missing
 expect_text err 'no such file or folder'
 
+expect_exit 3 sh -c '"$PROGRAM" "$1" > /dev/full' sh "$examples/garden.json"
+expect_text err 'the output is incomplete'
+
 expect_exit 0 "$PROGRAM" --help
 expect_text out usage
