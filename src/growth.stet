@@ -16,7 +16,9 @@ pub type Season { pub readonly garden: read Garden, daily: List<Warmth> }
 spec fn warmth_on(garden: Garden, day: Int) -> Int {
   claim result >= 0
 
-  spell = garden.warmth.first_where(spell => spell.has(day)) else return 0
+  spell = garden.warmth.first_where(
+    spell => spell.from.day_number() <= day <= spell.to.day_number()
+  ) else return 0
   spell.per_day.units
 }
 

@@ -54,8 +54,8 @@ spec fn is_in_flower(outcomes: [Outcome], i: Int, day: Int, margin: Int) -> Bool
 spec fn is_called_for(garden: Garden, outcomes: [Outcome], cover: Cover) -> Bool {
   can_cross(garden, cover.pair.first, cover.pair.second)
     and flower_too_close(garden, outcomes, cover.pair.first, cover.pair.second)
-    and every day in garden.first_day()..garden.last_day() + 1 {
-      cover.days.has(day)
+    and every day in garden.spring_frost.day_number() + 1..garden.autumn_frost.day_number() {
+      is_near(day, cover.days, 0)
         == (is_in_flower(outcomes, cover.pair.first, day, garden.gap_days)
           and is_in_flower(outcomes, cover.pair.second, day, garden.gap_days))
     }
@@ -105,7 +105,7 @@ pub fn plan(garden: Garden, effort: Effort = default_effort) -> Plan {
           and can_cross(garden, i, j)
           and is_in_flower(result.outcomes, i, day, 0)
           and is_in_flower(result.outcomes, j, day, 0) {
-        any cover in result.covers { is_for(cover, i, j) and cover.days.has(day) }
+        any cover in result.covers { is_for(cover, i, j) and is_near(day, cover.days, 0) }
       }
     }
   }
