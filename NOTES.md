@@ -19,3 +19,17 @@
 5. The dates for flowering and ripening follow from the warmth that I gave, day by day.
 6. No variety goes missing: each gets a sowing date, unless no date would ripen it, and then I'm told.
 7. I'm not told to cover a pair that can't cross, or that the plan keeps apart.
+
+## Other rules that a user would notice
+- Warmth counts from the day after sowing, and has at most two decimal places.
+- `last_flower` may be more than `ripe_seed`, for plants that go on flowering. Neither may be less
+  than `first_flower`, which has to be more than 0.
+- The frosts have to have at least one day between them, and be at most 366 days apart. More would be
+  a mistyped year. Warmth and trips outside the season are ignored.
+- Names have to differ, and are matched exactly. A relative that isn't in the garden is refused, and
+  so is an unknown field, since either may be a misspelling. A variety may name itself.
+- A variety is never left out to save a cover. One that's left out isn't sown, so it crosses with nothing.
+- A pair is to be covered on the days of the season that are within the gap of both flowering spans.
+- Every flagged pair counts the same, however long its covers stay on.
+- The same garden and effort always give the same plan.
+- Crops are printed in the order of sowing. Ties, and everything else, follow the garden's order.

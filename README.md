@@ -1,4 +1,88 @@
 # Staggered Sowing for Seed
 
 Chooses sowing dates that keep related plants from flowering together, while their seed still ripens
-before the autumn frost. examples/garden.json shows what a gardener supplies.
+before the autumn frost. It lists the pairs that would still need covers or separate years. It's a
+library, with a small command that drives it.
+
+## The command
+
+    stet build
+    tmp/main examples/garden.json
+
+That prints:
+
+    Sow         Variety           Flowering                 Seed ripe
+    2027-05-01  Painted Mountain  2027-06-29 to 2027-07-10  2027-08-12
+    2027-05-01  Zucchini          2027-06-21 to 2027-08-24  2027-08-16
+    2027-05-01  Delicata          2027-07-01 to 2027-08-08  2027-08-31
+    2027-05-21  Golden Bantam     2027-07-18 to 2027-07-29  2027-09-03
+
+    Cover, or grow in separate years:
+      Zucchini and Delicata: 2027-06-24 to 2027-08-15 (no dates part them)
+
+    Left out:
+      Luffa: there isn't enough warmth to ripen its seed before the frost
+
+With no file, it reads standard input. It exits with 0 for a plan, even one with covers, 1 for a
+mistake in the garden, 2 for a wrong option or a file that can't be read, and 3 if output was lost.
+
+It looks for the dates that need the fewest covers. With more than about eight varieties that all
+cross, it often can't be sure that it has the fewest, and says so. `--effort N` sets how long it
+looks. The default, 400, is up to about a second for each group of relatives.
+
+## The garden
+
+A garden is a JSON file like [examples/garden.json](examples/garden.json). Dates are written as
+2027-05-01, and `from` and `to` are both included.
+
+| Field | What it gives |
+|-|-|
+| `spring_frost`, `autumn_frost` | The last frost of spring and the first of autumn. The season is the days between them. |
+| `gap_days` | The whole days to leave between one relative's last flower and another's first. |
+| `warmth` | Runs of days, each with its typical degree-days `per_day`. Every day of the season needs exactly one. |
+| `away` | Runs of days on which you can't sow. Optional. |
+| `varieties` | Each has a `name`, and optionally the names of the `relatives` that it can cross with. `first_flower`, `last_flower` and `ripe_seed` are the degree-days that it needs for each, in total since sowing. |
+
+## The library
+
+`sowing.plan` in [src/sowing.stet](src/sowing.stet) takes a `Garden` and returns a `Plan`. Build the
+garden in code, or read it from JSON. The library uses no files and no clock.
+
+```stet
+import /src/garden { Garden }
+import /src/sowing
+
+fn print_sowing_dates(source: [u8]) {
+  garden = Garden.from_json(source)
+  plan = sowing.plan(garden)
+  for i, outcome in plan.outcomes {
+    if outcome is :sown(crop) { Console.print("{garden.varieties[i].name}: {crop.sow}") }
+  }
+
+  Console.print("pairs to cover: {plan.covers.size}")
+}
+```
+
+## What's proved and what's tested
+
+These are proved of every plan that `sowing.plan` returns:
+
+- Two relatives are never in flower on the same day, unless they're flagged for covering on that day.
+- A pair is flagged if, and only if, they're relatives, both are sown, and fewer than `gap_days` whole
+  days lie between their flowering.
+- Every crop is sown after the spring frost, never on a day away, and ripens before the day of the
+  autumn frost.
+- A crop's flowering and ripening dates are the days on which the warmth since sowing first meets its
+  needs. Flowering that would outlast the season ends on the season's last day.
+- Each variety is sown, unless there's no day at home from which it would ripen.
+
+These are only tested, the first three against a slow model that tries every date in small gardens:
+
+- A garden with no mistake gets a plan, and it has the fewest covers unless it says otherwise.
+- No one variety could be sown earlier without another cover.
+- The reasons given for a cover or for leaving a variety out, and the list of pairs that only share a
+  relative.
+- Reading the garden, refusing its mistakes, and printing the plan.
+
+A plan is only as good as the warmth that it's given. A real year will differ, which is what the gap
+is for. Nothing is added for ripening, so give an earlier `autumn_frost` if you want a margin there.
