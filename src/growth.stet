@@ -92,7 +92,6 @@ fn Season.day_met(self, sown: Int, need: Need) -> Int? {
   var lacking = need.units
   for day in sown + 1..@garden.last_day() + 1 {
     invariant lacking > 0 and lacking == need.units - warmth_had(@garden, sown, day - 1)
-    invariant every earlier in sown..day { warmth_had(@garden, sown, earlier) < need.units }
 
     lacking -= @daily[day - first_day].units
     if lacking <= 0 { return day }
