@@ -72,13 +72,81 @@ pub fn Garden.last_day(self) -> Int { @autumn_frost.day_number() - 1 }
 
 pub fn Spell.has(self, day: Int) -> Bool { @from.day_number() <= day <= @to.day_number() }
 
+// The day is after the spring frost and before the autumn one.
+pub spec fn is_in_season(garden: Garden, day: Int) -> Bool {
+  garden.spring_frost.day_number() < day < garden.autumn_frost.day_number()
+}
+
+spec fn days_between_frosts(garden: Garden) -> Int {
+  garden.autumn_frost.day_number() - garden.spring_frost.day_number()
+}
+
+spec fn warmths_given(garden: Garden, day: Int) -> Int {
+  garden.warmth.count(spell => spell.from.day_number() <= day <= spell.to.day_number())
+}
+
+spec fn has_variety_named(garden: Garden, name: Str) -> Bool {
+  any variety in garden.varieties { variety.name == name }
+}
+
+spec fn has_valid_season(garden: Garden) -> Bool {
+  2 <= days_between_frosts(garden) <= 366
+    and every day in garden.spring_frost.day_number() + 1..garden.autumn_frost.day_number() {
+      warmths_given(garden, day) == 1
+    }
+}
+
+spec fn has_distinct_names(varieties: [Variety]) -> Bool {
+  every j in 0..varieties.size {
+    every i in 0..j { varieties[i].name != varieties[j].name }
+  }
+}
+
+spec fn has_known_relatives(garden: Garden) -> Bool {
+  every variety in garden.varieties {
+    every relative in variety.relatives { has_variety_named(garden, relative) }
+  }
+}
+
+// The garden has no mistake.
+pub spec fn is_valid(garden: Garden) -> Bool {
+  has_valid_season(garden) and has_distinct_names(garden.varieties) and has_known_relatives(garden)
+}
+
+// The garden really has this mistake, on the date or with the names that it gives.
+pub spec fn has_mistake(garden: Garden, mistake: Mistake) -> Bool {
+  match mistake {
+    :no_season => days_between_frosts(garden) < 2
+    :season_over_a_year => days_between_frosts(garden) > 366
+    :warmth_missing(date) =>
+      is_in_season(garden, date.day_number()) and warmths_given(garden, date.day_number()) == 0
+    :warmth_given_twice(date) =>
+      is_in_season(garden, date.day_number()) and warmths_given(garden, date.day_number()) > 1
+    :name_repeated(name) => any j in 0..garden.varieties.size {
+      any i in 0..j {
+        garden.varieties[i].name == name and garden.varieties[j].name == name
+      }
+    }
+    :unknown_relative(name, relative) => not has_variety_named(garden, relative)
+      and any variety in garden.varieties {
+        variety.name == name and variety.relatives.has(relative)
+      }
+  }
+}
+
 // Fails with the first mistake that would make a plan for this garden misleading.
 pub fn Garden.check(self) {
+  claim succeeds == is_valid(self)
+  claim if fails mistake { has_mistake(self, mistake) }
+
   @check_season()
   @check_names()
 }
 
 fn Garden.check_season(self) {
+  claim succeeds == has_valid_season(self)
+  claim if fails mistake { has_mistake(self, mistake) }
+
   if @last_day() < @first_day() { fail Mistake.no_season }
 
   // That would be a mistyped year, and the plan would run through a winter.
@@ -86,8 +154,9 @@ fn Garden.check_season(self) {
     fail Mistake.season_over_a_year
   }
 
-  for day in @first_day()..=@last_day() {
+  for day in @first_day()..@last_day() + 1 {
     spells = @warmth.count(spell => spell.has(day))
+    prove spells == warmths_given(self, day)
     if spells == 0 { fail Mistake.warmth_missing(Date.from_day_number(day)) }
     if spells > 1 { fail Mistake.warmth_given_twice(Date.from_day_number(day)) }
   }
@@ -95,8 +164,19 @@ fn Garden.check_season(self) {
 
 // A misspelled relative would let two varieties cross with no warning.
 fn Garden.check_names(self) {
+  claim succeeds == (has_distinct_names(@varieties) and has_known_relatives(self))
+  claim if fails mistake { has_mistake(self, mistake) }
+
   var names = Set<Text>()
-  for variety in @varieties {
+  for at, variety in @varieties {
+    invariant every name: Text {
+      names.has(name) == any i in 0..at { @varieties[i].name == name }
+    }
+
+    invariant every j in 0..at {
+      every i in 0..j { @varieties[i].name != @varieties[j].name }
+    }
+
     if not names.add(variety.name) { fail Mistake.name_repeated(variety.name) }
   }
 

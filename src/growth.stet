@@ -1,7 +1,7 @@
 // Turns a variety's needs for warmth into dates.
 import time { Date }
 import ./calendar { Span }
-import ./garden { Garden, Need, Variety, Warmth }
+import ./garden { Garden, Need, Variety, Warmth, has_mistake, is_valid }
 
 // What becomes of a variety that's sown on one day.
 pub data Crop { sow: Date, flowering: Span, ripe: Date }
@@ -67,6 +67,8 @@ pub spec fn is_sound(garden: Garden, variety: Variety, crop: Crop) -> Bool {
 
 // Fails if the garden has a mistake.
 pub fn Season.of(garden: Garden) -> Season {
+  claim succeeds == is_valid(garden)
+  claim if fails mistake { has_mistake(garden, mistake) }
   claim if succeeds { result.garden == garden }
 
   garden.check()

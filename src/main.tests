@@ -65,6 +65,24 @@ test "a value that's wrong by itself is refused, with its place" with scenarios 
   })
 }
 
+test "a relative or some warmth is never dropped in reading" with scenarios {
+  listed = `"relatives": ["Delicata"]`
+  with_tool(() => {
+    expect_refusal(listed, `"relatives": null`, `"varieties[2].relatives": is null`)
+    expect_refusal(listed, listed + `, "relatives": []`, `"varieties[2].relatives": appears twice`)
+    expect_refusal(
+      listed,
+      `"relative": ["Delicata"]`,
+      `"varieties[2]": line 17: relative isn't allowed here. Did you mean relatives?`,
+    )
+    expect_refusal(
+      "10.5",
+      "10.505",
+      `"warmth[1].per_day": must have at most 2 digits after the point`,
+    )
+  })
+}
+
 test "values that don't fit together are refused" with scenarios {
   with_tool(() => {
     expect_refusal("2027-08-31", "2027-07-31", "no warmth is given for 2027-08-01")
@@ -73,6 +91,11 @@ test "values that don't fit together are refused" with scenarios {
       "2027-04-30",
       "2026-04-30",
       "autumn_frost is more than a year after spring_frost",
+    )
+    expect_refusal(
+      "2027-04-30",
+      "2027-10-14",
+      "there must be at least one day after spring_frost and before autumn_frost",
     )
     expect_refusal("Luffa", "Delicata", `more than one variety is named "Delicata"`)
     expect_refusal(

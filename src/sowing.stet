@@ -3,7 +3,7 @@ import time { Date }
 import ./calendar { Span }
 import ./crossing { Pair, can_cross, is_near, whole_days_between }
 import ./exhaust
-import ./garden { GapDays, Garden, Variety }
+import ./garden { GapDays, Garden, Variety, has_mistake, is_valid }
 import ./growth { Crop, Season, is_fit_to_sow, is_sound }
 import ./groups { Group, Picks }
 import ./settle
@@ -67,6 +67,10 @@ spec fn is_for(cover: Cover, i: Int, j: Int) -> Bool {
 
 // Fails with a `garden.Mistake` if the garden has one.
 pub fn plan(garden: Garden, effort: Effort = default_effort) -> Plan {
+  // A garden is refused if it has a mistake, and only for one that it has.
+  claim succeeds == is_valid(garden)
+  claim if fails mistake { has_mistake(garden, mistake) }
+
   claim if succeeds { result.outcomes.size == garden.varieties.size }
 
   // Each crop is sown at home and after the spring frost, and ripens before the autumn frost.
