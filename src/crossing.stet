@@ -1,11 +1,22 @@
 // Which varieties can cross, and when their flowering is too close.
 import time { Date }
 import ./calendar { Span }
-import ./garden { GapDays, Garden }
+import ./garden { GapDays, Garden, is_in_season }
 import ./growth { Crop }
 
 // Two varieties, by their positions in the garden's list.
 pub data Pair { first: Size, second: Size } where first < second
+
+// The pairs follow the garden's order, so none is there twice.
+pub spec fn are_in_order(pairs: [Pair]) -> Bool {
+  every j in 0..pairs.size {
+    every i in 0..j { is_before(pairs[i], pairs[j].first, pairs[j].second) }
+  }
+}
+
+pub spec fn is_before(pair: Pair, first: Int, second: Int) -> Bool {
+  pair.first < first or (pair.first == first and pair.second < second)
+}
 
 pub spec fn can_cross(garden: Garden, i: Int, j: Int) -> Bool {
   0 <= i < garden.varieties.size
@@ -16,6 +27,7 @@ pub spec fn can_cross(garden: Garden, i: Int, j: Int) -> Bool {
 
 // Returns each pair that can cross, once. It's enough for one of the two to name the other.
 pub fn related_pairs(garden: Garden) -> List<Pair> {
+  claim are_in_order(result)
   claim every pair in result { can_cross(garden, pair.first, pair.second) }
   claim every i in 0..garden.varieties.size {
     every j in i + 1..garden.varieties.size {
@@ -84,9 +96,15 @@ pub spec fn is_near(day: Int, span: Span, gap: Int) -> Bool {
   span.from.day_number() - gap <= day <= span.to.day_number() + gap
 }
 
-// Returns the days of the season that are within the gap of both flowering spans. The spans have to
-// be in the season, and not apart.
+pub spec fn lies_in_season(garden: Garden, span: Span) -> Bool {
+  is_in_season(garden, span.from.day_number()) and is_in_season(garden, span.to.day_number())
+}
+
+// Returns the days of the season that are within the gap of both flowering spans.
 pub fn days_to_cover(garden: Garden, a: Span, b: Span) -> Span {
+  proved require lies_in_season(garden, a) and lies_in_season(garden, b)
+  proved require whole_days_between(a, b) < garden.gap_days
+  claim lies_in_season(garden, result)
   claim every day in garden.first_day()..garden.last_day() + 1 {
     result.has(day) == (is_near(day, a, garden.gap_days) and is_near(day, b, garden.gap_days))
   }

@@ -61,6 +61,7 @@ pub spec fn follows_warmth(garden: Garden, variety: Variety, crop: Crop) -> Bool
 
 pub spec fn is_sound(garden: Garden, variety: Variety, crop: Crop) -> Bool {
   is_fit_to_sow(garden, variety, crop.sow.day_number())
+    and crop.flowering.to.day_number() < garden.autumn_frost.day_number()
     and follows_warmth(garden, variety, crop)
     and crop.ripe.day_number() < garden.autumn_frost.day_number()
 }

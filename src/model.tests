@@ -1,4 +1,5 @@
 // Compares whole plans with a slow model that's written from the spec, and uses none of the code.
+import time { Date }
 import ./garden { Garden, Need, Warmth }
 import ./samples { days, june, spell, variety }
 import ./sowing { Outcome, Plan, Reason }
@@ -73,6 +74,18 @@ fn World.is_close(self, a: Growth, b: Growth) -> Bool {
   false
 }
 
+// The days of the season on which each is in flower, or is no more than `gap` days from it.
+fn World.days_to_cover(self, a: Growth, b: Growth) -> List<Date> {
+  var found = List<Date>()
+  for day in 1..=season {
+    if [a, b].all(one => one.first_flower - @gap <= day <= one.last_flower + @gap) {
+      found.push(june(day))
+    }
+  }
+
+  found
+}
+
 fn World.are_related(self, i: Int, j: Int) -> Bool { @plants[i].names[j] or @plants[j].names[i] }
 
 fn World.close_pairs(self, grown: [Growth?]) -> List<(Int, Int)> {
@@ -128,6 +141,10 @@ fn World.expect_plan(self, plan: Plan) {
     firsts = @allowed(@plants[cover.pair.first])
     seconds = @allowed(@plants[cover.pair.second])
     expect cover.is_unavoidable == firsts.all(a => seconds.all(b => @is_close(a, b)))
+
+    (some(a), some(b)) = (grown[cover.pair.first], grown[cover.pair.second])
+      else panic("a variety that's left out needs no cover")
+    expect cover.days.from.through(cover.days.to) == @days_to_cover(a, b)
   }
 
   for i in 0..4 {

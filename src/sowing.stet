@@ -1,7 +1,9 @@
 // The library's entry point: `plan` chooses the sowing dates for a garden.
 import time { Date }
 import ./calendar { Span }
-import ./crossing { Pair, can_cross, is_near, whole_days_between }
+import ./crossing {
+  Pair, are_in_order, can_cross, is_before, is_near, lies_in_season, whole_days_between,
+}
 import ./exhaust
 import ./garden { GapDays, Garden, Variety, has_mistake, is_valid }
 import ./growth { Crop, Season, is_fit_to_sow, is_sound }
@@ -50,10 +52,12 @@ spec fn is_in_flower(outcomes: [Outcome], i: Int, day: Int, margin: Int) -> Bool
   outcomes.get(i) is some(:sown(crop)) and is_near(day, crop.flowering, margin)
 }
 
-// The cover's pair can cross and is too close, and its days are those within the gap of both.
+// The cover's pair can cross and is too close, and its days are those of the season that are within
+// the gap of both.
 spec fn is_called_for(garden: Garden, outcomes: [Outcome], cover: Cover) -> Bool {
   can_cross(garden, cover.pair.first, cover.pair.second)
     and flower_too_close(garden, outcomes, cover.pair.first, cover.pair.second)
+    and lies_in_season(garden, cover.days)
     and every day in garden.spring_frost.day_number() + 1..garden.autumn_frost.day_number() {
       is_near(day, cover.days, 0)
         == (is_in_flower(outcomes, cover.pair.first, day, garden.gap_days)
@@ -101,6 +105,9 @@ pub fn plan(garden: Garden, effort: Effort = default_effort) -> Plan {
   claim if succeeds {
     every cover in result.covers { is_called_for(garden, result.outcomes, cover) }
   }
+
+  // No pair is flagged twice.
+  claim if succeeds { are_in_order(result.covers.map(cover => cover.pair)) }
 
   // The harm that must never happen: a day on which two relatives are both in flower, uncovered.
   claim if succeeds {
@@ -168,6 +175,12 @@ fn covers_for(
   related: [Pair],
 ) -> List<Cover> {
   proved require every pair in related { can_cross(garden, pair.first, pair.second) }
+  proved require are_in_order(related)
+  proved require every outcome in outcomes {
+    if outcome is :sown(crop) { lies_in_season(garden, crop.flowering) }
+  }
+
+  claim are_in_order(result.map(cover => cover.pair))
   claim every cover in result { is_called_for(garden, outcomes, cover) }
   claim every pair in related {
     if flower_too_close(garden, outcomes, pair.first, pair.second) {
@@ -176,7 +189,13 @@ fn covers_for(
   }
 
   var covers = List<Cover>()
-  for pair in related {
+  for at, pair in related {
+    invariant every cover in covers {
+      every later in at..related.size {
+        is_before(cover.pair, related[later].first, related[later].second)
+      }
+    }
+
     :sown(a) = outcomes[pair.first] else continue
     :sown(b) = outcomes[pair.second] else continue
     if crossing.are_apart(a.flowering, b.flowering, garden.gap_days) { continue }
