@@ -2,7 +2,7 @@
 import time { Date }
 import ./calendar { Span }
 import ./garden { GapDays, Garden, is_in_season }
-import ./growth { Crop }
+import ./growth { Crop, flower_in_order }
 
 // Two varieties, by their positions in the garden's list.
 pub data Pair { first: Size, second: Size } where first < second
@@ -87,6 +87,11 @@ pub fn are_apart(a: Span, b: Span, gap: GapDays) -> Bool {
 // Says whether any two of these varieties' possible crops are apart. Their best chance is for one
 // to be sown as early as it can, and the other as late.
 pub fn can_be_parted(a: [Crop], b: [Crop], gap: GapDays) -> Bool {
+  proved require flower_in_order(a) and flower_in_order(b)
+  claim result == any x in a {
+    any y in b { whole_days_between(x.flowering, y.flowering) >= gap }
+  }
+
   if a.is_empty() or b.is_empty() { return false }
   are_apart(a[0].flowering, b[b.size - 1].flowering, gap)
     or are_apart(b[0].flowering, a[a.size - 1].flowering, gap)

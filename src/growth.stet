@@ -66,6 +66,76 @@ pub spec fn is_sound(garden: Garden, variety: Variety, crop: Crop) -> Bool {
     and crop.ripe.day_number() < garden.autumn_frost.day_number()
 }
 
+// `later` neither begins nor ends its flowering before `earlier` does.
+pub spec fn flowers_no_earlier(later: Crop, earlier: Crop) -> Bool {
+  earlier.flowering.from.day_number() <= later.flowering.from.day_number()
+    and earlier.flowering.to.day_number() <= later.flowering.to.day_number()
+}
+
+pub spec fn flower_in_order(crops: [Crop]) -> Bool {
+  every j in 0..crops.size {
+    every i in 0..j { flowers_no_earlier(crops[j], crops[i]) }
+  }
+}
+
+// There's one crop for each day on which the variety can be sown, with the earliest first.
+pub spec fn are_possible_crops(garden: Garden, variety: Variety, crops: [Crop]) -> Bool {
+  (every crop in crops { is_sound(garden, variety, crop) })
+    and (every j in 0..crops.size {
+      every i in 0..j { crops[i].sow.day_number() < crops[j].sow.day_number() }
+    })
+    and every day: Int {
+      if is_fit_to_sow(garden, variety, day) {
+        any crop in crops { crop.sow.day_number() == day }
+      }
+    }
+}
+
+proof fn later_sowing_has_less_warmth(garden: Garden, earlier: Int, later: Int, day: Int) {
+  require earlier <= later
+  claim 0 <= warmth_had(garden, later, day) <= warmth_had(garden, earlier, day)
+}
+
+// The search relies on this, and so does saying that no dates part a pair.
+pub proof fn later_sowing_flowers_no_earlier(garden: Garden, variety: Variety, a: Crop, b: Crop) {
+  require is_sound(garden, variety, a), is_sound(garden, variety, b)
+  require a.sow.day_number() <= b.sow.day_number()
+  claim flowers_no_earlier(b, a)
+
+  later_sowing_has_less_warmth(
+    garden,
+    a.sow.day_number(),
+    b.sow.day_number(),
+    b.flowering.from.day_number(),
+  )
+  later_sowing_has_less_warmth(
+    garden,
+    a.sow.day_number(),
+    b.sow.day_number(),
+    b.flowering.to.day_number(),
+  )
+}
+
+pub spec fn flower_alike(a: Crop, b: Crop) -> Bool {
+  flowers_no_earlier(a, b) and flowers_no_earlier(b, a)
+}
+
+// The day of sowing settles the flowering, so a crop for each day is every crop that there can be.
+pub proof fn no_crop_is_missing(garden: Garden, variety: Variety, crops: [Crop]) {
+  require are_possible_crops(garden, variety, crops)
+  claim every crop: Crop {
+    if is_sound(garden, variety, crop) {
+      any listed in crops { flower_alike(listed, crop) }
+    }
+  } by {
+    if crops.first_where(listed => listed.sow.day_number() == crop.sow.day_number())
+        is some(listed) {
+      later_sowing_flowers_no_earlier(garden, variety, listed, crop)
+      later_sowing_flowers_no_earlier(garden, variety, crop, listed)
+    }
+  }
+}
+
 // Fails if the garden has a mistake.
 pub fn Season.of(garden: Garden) -> Season {
   claim succeeds == is_valid(garden)
@@ -126,18 +196,34 @@ fn Season.grow(self, variety: Variety, sown: Int) -> Crop? {
   }
 }
 
-// Returns a crop for each day on which the variety can be sown, with the earliest first. A later
-// crop never begins or ends its flowering before an earlier one.
 pub fn Season.possible_crops(self, variety: Variety) -> List<Crop> {
-  claim every crop in result { is_sound(@garden, variety, crop) }
-  claim if result.is_empty() {
-    every day: Int { not is_fit_to_sow(@garden, variety, day) }
-  }
+  claim are_possible_crops(@garden, variety, result)
+  claim flower_in_order(result)
 
   var crops = List<Crop>()
   for day in @garden.first_day()..@garden.last_day() + 1 {
+    invariant every crop in crops {
+      is_sound(@garden, variety, crop) and crop.sow.day_number() < day
+    }
+
+    invariant every j in 0..crops.size {
+      every i in 0..j { crops[i].sow.day_number() < crops[j].sow.day_number() }
+    }
+
+    invariant every earlier in @garden.first_day()..day {
+      if is_fit_to_sow(@garden, variety, earlier) {
+        any crop in crops { crop.sow.day_number() == earlier }
+      }
+    }
+
     if @garden.away.any(trip => trip.has(day)) { continue }
     if @grow(variety, day) is some(crop) { crops.push(crop) }
+  }
+
+  prove every j in 0..crops.size {
+    every i in 0..j { flowers_no_earlier(crops[j], crops[i]) }
+  } by {
+    later_sowing_flowers_no_earlier(@garden, variety, crops[i], crops[j])
   }
 
   crops

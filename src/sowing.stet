@@ -6,7 +6,7 @@ import ./crossing {
 }
 import ./exhaust
 import ./garden { GapDays, Garden, Variety, has_mistake, is_valid }
-import ./growth { Crop, Season, is_fit_to_sow, is_sound }
+import ./growth { Crop, Season, are_possible_crops, flower_in_order, is_fit_to_sow, is_sound }
 import ./groups { Group, Picks }
 import ./settle
 import ./shake
@@ -65,6 +65,28 @@ spec fn is_called_for(garden: Garden, outcomes: [Outcome], cover: Cover) -> Bool
     }
 }
 
+// There are days to sow these two that would keep the gap between their flowering.
+spec fn some_dates_part(garden: Garden, first: Variety, second: Variety) -> Bool {
+  any a: Crop, b: Crop {
+    is_sound(garden, first, a)
+      and is_sound(garden, second, b)
+      and whole_days_between(a.flowering, b.flowering) >= garden.gap_days
+  }
+}
+
+spec fn gives_true_reason(garden: Garden, cover: Cover) -> Bool {
+  garden.varieties.get(cover.pair.first) is some(first)
+    and garden.varieties.get(cover.pair.second) is some(second)
+    and cover.is_unavoidable == not some_dates_part(garden, first, second)
+}
+
+// Each variety has the list of all its possible crops.
+spec fn lists_possible_crops(garden: Garden, crops: [List<Crop>]) -> Bool {
+  crops.size == garden.varieties.size and every i in 0..crops.size {
+    are_possible_crops(garden, garden.varieties[i], crops[i]) and flower_in_order(crops[i])
+  }
+}
+
 spec fn is_for(cover: Cover, i: Int, j: Int) -> Bool {
   cover.pair.first == min(i, j) and cover.pair.second == max(i, j)
 }
@@ -106,6 +128,11 @@ pub fn plan(garden: Garden, effort: Effort = default_effort) -> Plan {
     every cover in result.covers { is_called_for(garden, result.outcomes, cover) }
   }
 
+  // A cover is called unavoidable exactly when no dates would part its pair.
+  claim if succeeds {
+    every cover in result.covers { gives_true_reason(garden, cover) }
+  }
+
   // No pair is flagged twice.
   claim if succeeds { are_in_order(result.covers.map(cover => cover.pair)) }
 
@@ -143,6 +170,8 @@ fn choose(
   gap: GapDays,
   effort: Effort,
 ) -> (List<Size>, Bool) {
+  proved require every own in crops { flower_in_order(own) }
+
   // The other pairs come out the same whatever is chosen.
   pairs = related.filter(pair => crossing.can_be_parted(crops[pair.first], crops[pair.second], gap))
   var chosen = List<Size>.filled(crops.size, 0), is_best = true
@@ -175,11 +204,12 @@ fn covers_for(
   related: [Pair],
 ) -> List<Cover> {
   proved require every pair in related { can_cross(garden, pair.first, pair.second) }
-  proved require are_in_order(related)
+  proved require are_in_order(related) and lists_possible_crops(garden, crops)
   proved require every outcome in outcomes {
     if outcome is :sown(crop) { lies_in_season(garden, crop.flowering) }
   }
 
+  claim every cover in result { gives_true_reason(garden, cover) }
   claim are_in_order(result.map(cover => cover.pair))
   claim every cover in result { is_called_for(garden, outcomes, cover) }
   claim every pair in related {
@@ -200,11 +230,20 @@ fn covers_for(
     :sown(b) = outcomes[pair.second] else continue
     if crossing.are_apart(a.flowering, b.flowering, garden.gap_days) { continue }
     days = crossing.days_to_cover(garden, a.flowering, b.flowering)
-    could_part = crossing.can_be_parted(crops[pair.first], crops[pair.second], garden.gap_days)
-    covers.push(Cover { pair, days, is_unavoidable: not could_part })
+    covers.push(Cover { pair, days, is_unavoidable: not could_part(garden, crops, pair) })
   }
 
   covers
+}
+
+fn could_part(garden: Garden, crops: [List<Crop>], pair: Pair) -> Bool {
+  proved require lists_possible_crops(garden, crops) and pair.second < crops.size
+  claim result
+    == some_dates_part(garden, garden.varieties[pair.first], garden.varieties[pair.second])
+
+  proof growth.no_crop_is_missing(garden, garden.varieties[pair.first], crops[pair.first])
+  proof growth.no_crop_is_missing(garden, garden.varieties[pair.second], crops[pair.second])
+  crossing.can_be_parted(crops[pair.first], crops[pair.second], garden.gap_days)
 }
 
 fn doubtful_pairs(outcomes: [Outcome], related: [Pair], gap: GapDays) -> List<Pair> {
