@@ -18,6 +18,20 @@ pub spec fn is_before(pair: Pair, first: Int, second: Int) -> Bool {
   pair.first < first or (pair.first == first and pair.second < second)
 }
 
+pub spec fn lists(pairs: [Pair], first: Int, second: Int) -> Bool {
+  any pair in pairs { pair.first == first and pair.second == second }
+}
+
+// The pairs have these two, in either order.
+spec fn links(pairs: [Pair], i: Int, j: Int) -> Bool { lists(pairs, i, j) or lists(pairs, j, i) }
+
+pub spec fn are_indirect(variety_count: Int, related: [Pair], i: Int, j: Int) -> Bool {
+  opaque
+
+  not links(related, i, j)
+    and any k in 0..variety_count { links(related, i, k) and links(related, j, k) }
+}
+
 pub spec fn can_cross(garden: Garden, i: Int, j: Int) -> Bool {
   0 <= i < garden.varieties.size
     and 0 <= j < garden.varieties.size
@@ -31,9 +45,7 @@ pub fn related_pairs(garden: Garden) -> List<Pair> {
   claim every pair in result { can_cross(garden, pair.first, pair.second) }
   claim every i in 0..garden.varieties.size {
     every j in i + 1..garden.varieties.size {
-      if can_cross(garden, i, j) {
-        any pair in result { pair.first == i and pair.second == j }
-      }
+      if can_cross(garden, i, j) { lists(result, i, j) }
     }
   }
 
@@ -50,15 +62,36 @@ pub fn related_pairs(garden: Garden) -> List<Pair> {
 
 // Returns the pairs that have a relative in common, and aren't related themselves.
 pub fn indirect_pairs(variety_count: Size, related: [Pair]) -> List<Pair> {
-  var relatives = List.filled(variety_count, Set<Size>())
-  for pair in related {
-    _ = relatives[pair.first].add(pair.second)
-    _ = relatives[pair.second].add(pair.first)
+  proved require every pair in related { pair.second < variety_count }
+  claim are_in_order(result)
+  claim every pair in result {
+    pair.second < variety_count and are_indirect(variety_count, related, pair.first, pair.second)
   }
 
+  claim every i in 0..variety_count {
+    every j in i + 1..variety_count {
+      if are_indirect(variety_count, related, i, j) { lists(result, i, j) }
+    }
+  }
+
+  relatives = relatives_of_each(variety_count, related)
   var pairs = List<Pair>()
   for first, own in relatives {
+    invariant every i in 0..first {
+      every j in i + 1..variety_count {
+        if are_indirect(variety_count, related, i, j) { lists(pairs, i, j) }
+      }
+    }
+
+    spec before = pairs
     for second in first + 1..variety_count {
+      invariant before.is_prefix_of(pairs)
+      invariant every j in first + 1..second {
+        if are_indirect(variety_count, related, first, j) { lists(pairs, first, j) }
+      }
+
+      prove (not own.has(second) and own.has_any(relatives[second]))
+        == are_indirect(variety_count, related, first, second)
       if not own.has(second) and own.has_any(relatives[second]) {
         pairs.push(Pair { first, second })
       }
@@ -66,6 +99,27 @@ pub fn indirect_pairs(variety_count: Size, related: [Pair]) -> List<Pair> {
   }
 
   pairs
+}
+
+fn relatives_of_each(variety_count: Size, related: [Pair]) -> List<Set<Size>> {
+  proved require every pair in related { pair.second < variety_count }
+  claim result.size == variety_count
+  claim every i in 0..variety_count {
+    every j: Size { result[i].has(j) == links(related, i, j) }
+  }
+
+  var relatives = List.filled(variety_count, Set<Size>())
+  for at, pair in related {
+    invariant relatives.size == variety_count
+    invariant every i in 0..variety_count {
+      every j: Size { relatives[i].has(j) == links(related[..at], i, j) }
+    }
+
+    _ = relatives[pair.first].add(pair.second)
+    _ = relatives[pair.second].add(pair.first)
+  }
+
+  relatives
 }
 
 // Counts the days after one span has ended and before the other begins. It's negative if they

@@ -39,11 +39,21 @@ spec fn is_met_before_frost(garden: Garden, sown: Int, need: Need) -> Bool {
   any day in sown..garden.autumn_frost.day_number() { need.units <= warmth_had(garden, sown, day) }
 }
 
-// The gardener is at home on this day, the spring frost is over, and seed would ripen in time.
+// The spring frost is over on this day, and seed from a sowing would ripen in time.
+pub spec fn would_ripen(garden: Garden, variety: Variety, day: Int) -> Bool {
+  garden.spring_frost.day_number() < day and is_met_before_frost(garden, day, variety.ripe_seed)
+}
+
+// A sowing on this day would ripen, and the gardener is at home.
 pub spec fn is_fit_to_sow(garden: Garden, variety: Variety, day: Int) -> Bool {
-  garden.spring_frost.day_number() < day
-    and (every trip in garden.away { not (trip.from.day_number() <= day <= trip.to.day_number()) })
-    and is_met_before_frost(garden, day, variety.ripe_seed)
+  would_ripen(garden, variety, day)
+    and every trip in garden.away { not (trip.from.day_number() <= day <= trip.to.day_number()) }
+}
+
+pub spec fn is_last_to_ripen(garden: Garden, variety: Variety, date: Date) -> Bool {
+  would_ripen(garden, variety, date.day_number()) and every day: Int {
+    if day > date.day_number() { not would_ripen(garden, variety, day) }
+  }
 }
 
 // The crop's dates are the ones that the garden's warmth gives it.
@@ -231,6 +241,12 @@ pub fn Season.possible_crops(self, variety: Variety) -> List<Crop> {
 
 // Returns the last day on which a sowing would ripen, whether or not the gardener is at home.
 pub fn Season.last_date_to_sow(self, variety: Variety) -> Date? {
+  claim if result is some(date) {
+    is_last_to_ripen(@garden, variety, date)
+  } else {
+    every day: Int { not would_ripen(@garden, variety, day) }
+  }
+
   for day in reverse @garden.first_day()..@garden.last_day() + 1 {
     if @grow(variety, day) is some(crop) { return crop.sow }
   }

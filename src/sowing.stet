@@ -2,11 +2,14 @@
 import time { Date }
 import ./calendar { Span }
 import ./crossing {
-  Pair, are_in_order, can_cross, is_before, is_near, lies_in_season, whole_days_between,
+  Pair, are_in_order, can_cross, is_before, is_near, lies_in_season, lists, whole_days_between,
 }
 import ./exhaust
 import ./garden { GapDays, Garden, Variety, has_mistake, is_valid }
-import ./growth { Crop, Season, are_possible_crops, flower_in_order, is_fit_to_sow, is_sound }
+import ./growth {
+  Crop, Season, are_possible_crops, flower_in_order, is_fit_to_sow, is_last_to_ripen, is_sound,
+  would_ripen,
+}
 import ./groups { Group, Picks }
 import ./settle
 import ./shake
@@ -80,6 +83,19 @@ spec fn gives_true_reason(garden: Garden, cover: Cover) -> Bool {
     and cover.is_unavoidable == not some_dates_part(garden, first, second)
 }
 
+spec fn explains(garden: Garden, variety: Variety, reason: Reason) -> Bool {
+  match reason {
+    :too_cool => every day: Int { not would_ripen(garden, variety, day) }
+    :away(sow_by) => is_last_to_ripen(garden, variety, sow_by)
+  }
+}
+
+// These two can't cross by the garden's lists, but some variety can cross with both.
+spec fn only_share_a_relative(garden: Garden, i: Int, j: Int) -> Bool {
+  not can_cross(garden, i, j)
+    and any k in 0..garden.varieties.size { can_cross(garden, i, k) and can_cross(garden, j, k) }
+}
+
 // Each variety has the list of all its possible crops.
 spec fn lists_possible_crops(garden: Garden, crops: [List<Crop>]) -> Bool {
   crops.size == garden.varieties.size and every i in 0..crops.size {
@@ -106,11 +122,12 @@ pub fn plan(garden: Garden, effort: Effort = default_effort) -> Plan {
     }
   }
 
-  // A variety is only left out if there's no day to sow it.
+  // A variety is only left out if there's no day to sow it, and the reason given is the true one.
   claim if succeeds {
     every i, outcome in result.outcomes {
-      if outcome is :left_out(_) {
-        every day: Int { not is_fit_to_sow(garden, garden.varieties[i], day) }
+      if outcome is :left_out(reason) {
+        explains(garden, garden.varieties[i], reason)
+          and every day: Int { not is_fit_to_sow(garden, garden.varieties[i], day) }
       }
     }
   }
@@ -148,6 +165,16 @@ pub fn plan(garden: Garden, effort: Effort = default_effort) -> Plan {
     }
   }
 
+  // The doubtful pairs are just those that flower too close and only share a relative, once each.
+  claim if succeeds {
+    are_in_order(result.doubtful) and every i: Int, j: Int {
+      lists(result.doubtful, i, j)
+        == (i < j
+          and only_share_a_relative(garden, i, j)
+          and flower_too_close(garden, result.outcomes, i, j))
+    }
+  }
+
   season = Season.of(garden)
   crops = garden.varieties.map(variety => season.possible_crops(variety))
   related = crossing.related_pairs(garden)
@@ -158,7 +185,7 @@ pub fn plan(garden: Garden, effort: Effort = default_effort) -> Plan {
   outcomes =
     List.filled_by(crops.size, i => outcome_of(season, garden.varieties[i], crops[i], picks[i]))
   covers = covers_for(garden, crops, outcomes, related)
-  doubtful = doubtful_pairs(outcomes, related, garden.gap_days)
+  doubtful = doubtful_pairs(garden, outcomes, related)
   Plan { outcomes, covers, has_fewest_covers, doubtful }
 }
 
@@ -246,11 +273,25 @@ fn could_part(garden: Garden, crops: [List<Crop>], pair: Pair) -> Bool {
   crossing.can_be_parted(crops[pair.first], crops[pair.second], garden.gap_days)
 }
 
-fn doubtful_pairs(outcomes: [Outcome], related: [Pair], gap: GapDays) -> List<Pair> {
+fn doubtful_pairs(garden: Garden, outcomes: [Outcome], related: [Pair]) -> List<Pair> {
+  proved require outcomes.size == garden.varieties.size
+  proved require every pair in related { pair.second < outcomes.size }
+  proved require every i: Int, j: Int {
+    lists(related, i, j) == (i < j and can_cross(garden, i, j))
+  }
+
+  claim are_in_order(result)
+  claim every i: Int, j: Int {
+    lists(result, i, j)
+      == (i < j
+        and only_share_a_relative(garden, i, j)
+        and flower_too_close(garden, outcomes, i, j))
+  }
+
   crossing.indirect_pairs(outcomes.size, related).filter(pair => {
     :sown(a) = outcomes[pair.first] else return false
     :sown(b) = outcomes[pair.second] else return false
-    not crossing.are_apart(a.flowering, b.flowering, gap)
+    not crossing.are_apart(a.flowering, b.flowering, garden.gap_days)
   })
 }
 
