@@ -1,5 +1,6 @@
 // These tests run the real main on a simulated machine.
 import server/scenarios { CommandResult, run_command }
+import ./printed { json_of, random_garden, read_back }
 
 const example: [u8] = embed "../examples/garden.json"
 const example_plan: [u8] = embed "../examples/plan.txt"
@@ -19,6 +20,15 @@ test "the example is read from a file or from standard input" with scenarios {
   with_tool(() => {
     expect run_command("garden.json") == expected
     expect run_command("", input: example.utf8_lossy()) == expected
+  })
+}
+
+test "what's printed reads back as the library's plan, whole" (seed: Int) with scenarios {
+  garden = random_garden(seed)
+  with_tool(() => {
+    run = run_command("--effort 0", input: json_of(garden))
+    expect run.exit_code == 0 and run.stderr == ""
+    expect read_back(garden, run.stdout) == sowing.plan(garden, 0)
   })
 }
 
