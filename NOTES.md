@@ -33,3 +33,6 @@
 - Every flagged pair counts the same, however long its covers stay on.
 - The same garden and effort always give the same plan.
 - Crops are printed in the order of sowing. Ties, and everything else, follow the garden's order.
+- If two names would look the same in print, as they do if they differ only in a trailing space, an
+  invisible character or how an accent was typed, every name is printed after its number in the
+  garden, as in `#2 Kale`. Letters of different alphabets that look alike aren't noticed.

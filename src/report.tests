@@ -25,6 +25,48 @@ test "a name can't add a line or an escape to the report" {
   expect report.contains("a\u{fffd}b\u{fffd}") and report.contains("c\u{fffd}d")
 }
 
+test "varieties are numbered if two names would look the same" {
+  (a, b) = each(
+    ("Kale", "Kale "),
+    ("Kale", "\u{a0}Kale"),
+    ("Red Kale", "Red  Kale"),
+    ("Kale", "Ka\u{200b}le"),
+    ("Aj\u{ed}", "Aji\u{301}"),
+    ("Kale\n", "Kale\t"),
+  )
+
+  report = report_on(june_garden([variety(a, 60, 80, 100), variety(b, 30, 50, 100, [a])]))
+  expect report.lines().size == 3
+  expect report.lines()[1].starts_with("2027-06-01  #2 ")
+  expect report.lines()[2].starts_with("2027-06-03  #1 ")
+}
+
+test "a name keeps its number in every part of the report" {
+  garden = june_garden([
+    variety("Kale", 30, 50, 290, ["Kale ", "Collard"]),
+    variety("Kale ", 30, 50, 290),
+    variety("Collard", 30, 50, 290),
+    variety("Luffa", 30, 50, 999),
+  ])
+  expect report_on(garden) == """
+    Sow         Variety     Flowering                 Seed ripe
+    2027-06-01  #1 Kale     2027-06-04 to 2027-06-06  2027-06-30
+    2027-06-01  #2 Kale     2027-06-04 to 2027-06-06  2027-06-30
+    2027-06-01  #3 Collard  2027-06-04 to 2027-06-06  2027-06-30
+
+    Cover, or grow in separate years:
+      #1 Kale and #2 Kale : 2027-06-02 to 2027-06-08 (no dates part them)
+      #1 Kale and #3 Collard: 2027-06-02 to 2027-06-08 (no dates part them)
+
+    Not kept apart, though they share a relative (list them as relatives if they can cross):
+      #2 Kale  and #3 Collard
+
+    Left out:
+      #4 Luffa: there isn't enough warmth to ripen its seed before the frost
+
+    """
+}
+
 test "a pair that could be parted by itself is called crowded" {
   garden = june_garden(["a", "b", "c"].map(name => variety(name, 30, 50, 220, ["a", "b"])))
   expect report_on(garden) == """
