@@ -1,27 +1,90 @@
 // Writes a plan for a gardener to read.
 import printf
+import time { date_text }
 import unicode
+import ./calendar { Span }
 import ./crossing { Pair }
 import ./garden { Garden }
-import ./sowing { Cover, Plan, Reason }
+import ./sowing { Cover, Outcome, Plan, Reason }
+
+const covers_title = "Cover, or grow in separate years"
+
+const doubtful_title =
+  "Not kept apart, though they share a relative (list them as relatives if they can cross)"
+
+const stopped_early =
+  "The search stopped early, so other dates may need fewer covers. A higher --effort looks longer."
+
+spec fn name_at(names: [Text], i: Int) -> [u8] {
+  if 0 <= i < names.size { names[i].bytes } else { [] }
+}
+
+spec fn span_text(span: Span) -> [u8] { date_text(span.from) + " to " + date_text(span.to) }
+
+spec fn pair_text(names: [Text], pair: Pair) -> [u8] {
+  name_at(names, pair.first) + " and " + name_at(names, pair.second)
+}
+
+spec fn cover_text(names: [Text], cover: Cover) -> [u8] {
+  pair_text(names, cover.pair)
+    + ": "
+    + span_text(cover.days)
+    + if cover.is_unavoidable { " (no dates part them)" } else { " (crowded by other relatives)" }
+}
+
+spec fn reason_text(reason: Reason) -> [u8] {
+  match reason {
+    :too_cool => "there isn't enough warmth to ripen its seed before the frost"
+    :away(date) =>
+      "it has to be sown by " + date_text(date) + ", and you're away on every day that would do"
+  }
+}
+
+// A line for each of the first `count` varieties that's left out.
+spec fn left_out_lines(names: [Text], outcomes: [Outcome], count: Int) -> [[u8]] {
+  decreases count
+
+  if count <= 0 { return [] }
+  before = left_out_lines(names, outcomes, count - 1)
+  if outcomes.get(count - 1) is some(:left_out(reason)) {
+    before + [name_at(names, count - 1) + ": " + reason_text(reason)]
+  } else {
+    before
+  }
+}
+
+spec fn section_text(title: [u8], lines: [[u8]]) -> [u8] {
+  if lines.size == 0 {
+    []
+  } else {
+    "\n" + title + ":\n" + lines.flat_map(line => "  " + line + "\n")
+  }
+}
+
+// All that follows the calendar: one line for each cover, doubtful pair and variety left out.
+spec fn notes_text(names: [Text], plan: Plan) -> [u8] {
+  section_text(covers_title, plan.covers.map(cover => cover_text(names, cover)))
+    + (if plan.has_fewest_covers { [] } else { "\n" + stopped_early + "\n" })
+    + section_text(doubtful_title, plan.doubtful.map(pair => pair_text(names, pair)))
+    + section_text("Left out", left_out_lines(names, plan.outcomes, plan.outcomes.size))
+}
 
 // The plan has to be the one for this garden.
 pub fn text(garden: Garden, plan: Plan) -> Text {
+  claim result
+    == calendar(printed_names(garden), plan.outcomes) + notes_text(printed_names(garden), plan)
+
   names = printed_names(garden)
-  sections = [
-    calendar(names, plan),
-    covers(names, plan),
-    caveat(plan),
-    doubtful(names, plan),
-    left_out(names, plan),
-  ]
-  sections.filter(section => not section.is_empty()).join("\n")
+  calendar(names, plan.outcomes)
+    + covers(names, plan.covers)
+    + caveat(plan)
+    + doubtful(names, plan.doubtful)
+    + left_out(names, plan.outcomes)
 }
 
-// Lists the crops in the order in which they're sown.
-fn calendar(names: [Text], plan: Plan) -> Text {
+fn calendar(names: [Text], outcomes: [Outcome]) -> Text {
   var rows = List<List<Text>>()
-  for i, outcome in plan.outcomes {
+  for i, outcome in outcomes {
     :sown(crop) = outcome else continue
     flowering = "{crop.flowering.from} to {crop.flowering.to}"
     rows.push(["{crop.sow}", names[i], flowering, "{crop.ripe}"])
@@ -33,28 +96,36 @@ fn calendar(names: [Text], plan: Plan) -> Text {
   unicode.format_table(rows, [])
 }
 
-fn covers(names: [Text], plan: Plan) -> Text {
-  section("Cover, or grow in separate years", plan.covers.map(cover => cover_line(names, cover)))
+fn covers(names: [Text], flagged: [Cover]) -> Text {
+  claim result == section_text(covers_title, flagged.map(cover => cover_text(names, cover)))
+
+  section(covers_title, flagged.map(cover => cover_line(names, cover)))
 }
 
 fn cover_line(names: [Text], cover: Cover) -> Text {
+  claim result == cover_text(names, cover)
+
   why = if cover.is_unavoidable { "no dates part them" } else { "crowded by other relatives" }
   "{names_of(names, cover.pair)}: {cover.days.from} to {cover.days.to} ({why})"
 }
 
 fn caveat(plan: Plan) -> Text {
-  if plan.has_fewest_covers { return "" }
-  "The search stopped early, so other dates may need fewer covers. A higher --effort looks longer.\n"
+  if plan.has_fewest_covers { "" } else { "\n{stopped_early}\n" }
 }
 
-fn doubtful(names: [Text], plan: Plan) -> Text {
-  title = "Not kept apart, though they share a relative (list them as relatives if they can cross)"
-  section(title, plan.doubtful.map(pair => names_of(names, pair)))
+fn doubtful(names: [Text], pairs: [Pair]) -> Text {
+  claim result == section_text(doubtful_title, pairs.map(pair => pair_text(names, pair)))
+
+  section(doubtful_title, pairs.map(pair => names_of(names, pair)))
 }
 
-fn left_out(names: [Text], plan: Plan) -> Text {
+fn left_out(names: [Text], outcomes: [Outcome]) -> Text {
+  claim result == section_text("Left out", left_out_lines(names, outcomes, outcomes.size))
+
   var lines = List<Text>()
-  for i, outcome in plan.outcomes {
+  for i, outcome in outcomes {
+    invariant lines == left_out_lines(names, outcomes, i)
+
     if outcome is :left_out(reason) { lines.push("{names[i]}: {explain(reason)}") }
   }
 
@@ -68,10 +139,14 @@ fn explain(reason: Reason) -> Text {
   }
 }
 
-// A section with no lines is left out, along with its title.
+// A section begins with a blank line. One with no lines is left out, along with its title.
 fn section(title: Str, lines: [Text]) -> Text {
+  claim result == section_text(title, lines)
+
   if lines.is_empty() { return "" }
-  "{title}:\n" + lines.map(line => "  {line}\n").join("")
+  var written = "\n{title}:\n"
+  for line in lines { written.add("  {line}\n") }
+  written
 }
 
 fn names_of(names: [Text], pair: Pair) -> Text { "{names[pair.first]} and {names[pair.second]}" }
