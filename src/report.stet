@@ -5,7 +5,10 @@ import unicode
 import ./calendar { Span }
 import ./crossing { Pair }
 import ./garden { Garden }
+import ./growth { Crop }
 import ./sowing { Cover, Outcome, Plan, Reason }
+
+data Sowing { variety: Size, crop: Crop }
 
 const covers_title = "Cover, or grow in separate years"
 
@@ -20,6 +23,14 @@ spec fn name_at(names: [Text], i: Int) -> [u8] {
 }
 
 spec fn span_text(span: Span) -> [u8] { date_text(span.from) + " to " + date_text(span.to) }
+
+spec fn shows(row: [Text], name: [u8], crop: Crop) -> Bool {
+  row.size == 4
+    and row[0] == date_text(crop.sow)
+    and row[1] == name
+    and row[2] == span_text(crop.flowering)
+    and row[3] == date_text(crop.ripe)
+}
 
 spec fn pair_text(names: [Text], pair: Pair) -> [u8] {
   name_at(names, pair.first) + " and " + name_at(names, pair.second)
@@ -83,17 +94,56 @@ pub fn text(garden: Garden, plan: Plan) -> Text {
 }
 
 fn calendar(names: [Text], outcomes: [Outcome]) -> Text {
-  var rows = List<List<Text>>()
-  for i, outcome in outcomes {
-    :sown(crop) = outcome else continue
-    flowering = "{crop.flowering.from} to {crop.flowering.to}"
-    rows.push(["{crop.sow}", names[i], flowering, "{crop.ripe}"])
+  claim result
+    == if outcomes.any(outcome => outcome is :sown(_)) {
+      unicode.format_table(calendar_rows(names, outcomes), [])
+    } else {
+      "There is nothing to sow.\n"
+    }
+
+  rows = calendar_rows(names, outcomes)
+  if rows.size == 1 { "There is nothing to sow.\n" } else { unicode.format_table(rows, []) }
+}
+
+// Returns the headings, and then a row for each crop.
+fn calendar_rows(names: [Text], outcomes: [Outcome]) -> List<List<Text>> {
+  claim result.size == 1 + sowings_in_order(outcomes).size
+  claim result[0] == ["Sow", "Variety", "Flowering", "Seed ripe"]
+  claim every at, sowing in sowings_in_order(outcomes) {
+    shows(result[1 + at], name_at(names, sowing.variety), sowing.crop)
   }
 
-  if rows.is_empty() { return "There is nothing to sow.\n" }
-  rows.sort_by(row => row[0][..])
-  rows.insert(0, ["Sow", "Variety", "Flowering", "Seed ripe"])
-  unicode.format_table(rows, [])
+  var rows: List<List<Text>> = [["Sow", "Variety", "Flowering", "Seed ripe"]]
+  for sowing in sowings_in_order(outcomes) {
+    crop = sowing.crop
+    flowering = "{crop.flowering.from} to {crop.flowering.to}"
+    rows.push(["{crop.sow}", names[sowing.variety], flowering, "{crop.ripe}"])
+  }
+
+  rows
+}
+
+// Returns each variety that's sown, once and with its own crop, from the earliest to the latest.
+fn sowings_in_order(outcomes: [Outcome]) -> List<Sowing> {
+  claim every sowing in result {
+    outcomes.get(sowing.variety) is some(:sown(crop)) and crop == sowing.crop
+  }
+
+  claim every i, outcome in outcomes {
+    if outcome is :sown(_) { result.count(sowing => sowing.variety == i) == 1 }
+  }
+
+  claim every i in 1..result.size {
+    result[i - 1].crop.sow.day_number() <= result[i].crop.sow.day_number()
+  }
+
+  var sowings = List<Sowing>()
+  for variety, outcome in outcomes {
+    if outcome is :sown(crop) { sowings.push(Sowing { variety, crop }) }
+  }
+
+  sowings.sort_by(sowing => sowing.crop.sow.day_number())
+  sowings
 }
 
 fn covers(names: [Text], flagged: [Cover]) -> Text {
@@ -154,6 +204,12 @@ fn names_of(names: [Text], pair: Pair) -> Text { "{names[pair.first]} and {names
 // Returns what to call each variety. If two names would look the same, each variety also gets its
 // number in the garden, since a gardener who swapped their dates could have them flower together.
 fn printed_names(garden: Garden) -> List<Text> {
+  claim result.size == garden.varieties.size
+  claim every i, variety in garden.varieties {
+    own = printf.replace_control_chars(variety.name)
+    result[i] == own or result[i] == "#" + signed_decimal(i + 1) + " " + own
+  }
+
   names = garden.varieties.map(variety => printf.replace_control_chars(variety.name))
   if Set.of(names.map(name => look_of(name))).size == names.size { return names }
   List.filled_by(names.size, i => "#{i + 1} {names[i]}")
