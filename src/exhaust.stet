@@ -3,7 +3,7 @@
 // Members get their dates in the order in which they begin to flower. Moving one earlier then can't
 // bring it closer to those that follow. So a bloom is only worth trying if it clashes with fewer of
 // the members before it than each of its earlier blooms does, and there are few of those.
-import ./groups { Group, Picks }
+import ./groups { Group, Picks, are_all_dated, fit, is_well_formed }
 
 // A place in the order of flowering: the first day in flower, and then the member to break a tie.
 type Turn = (Int, Int)
@@ -19,9 +19,16 @@ type Search {
   has_given_up: Bool = false,
 }
 
+spec fn Search.is_in_order(self) -> Bool {
+  is_well_formed(@group) and fit(@group, @picks) and fit(@group, @best) and are_all_dated(@best)
+}
+
 // Replaces the picks if others have fewer clashes. Returns true if none can have fewer than the
 // ones that it leaves, and false if it ran out of steps before it knew.
 pub fn improve(group: Group, edit picks: Picks, steps: Int) -> Bool {
+  proved require is_well_formed(group) and fit(group, picks) and are_all_dated(picks)
+  claim fit(group, picks) and are_all_dated(picks)
+
   var search = Search {
     group,
     picks: List.filled(picks.size, none),
@@ -38,6 +45,9 @@ pub fn improve(group: Group, edit picks: Picks, steps: Int) -> Bool {
 // Tries each way to date the remaining members after `turn`. `clashes` is the number so far, which
 // has to be below the best.
 fn Search.explore(edit self, clashes: Int, turn: Turn) {
+  proved require @is_in_order()
+  claim @is_in_order() and @group == old @group
+
   if @picks.all(pick => pick is not none) {
     @best = @picks
     @fewest = clashes
@@ -54,6 +64,11 @@ fn Search.explore(edit self, clashes: Int, turn: Turn) {
 
 // Returns the moves worth trying, with the fewest clashes first. There are none at a dead end.
 fn Search.next_moves(edit self, clashes: Int, turn: Turn) -> List<Move> {
+  proved require @is_in_order()
+  claim every move in result {
+    move.member < @group.members.size and move.pick < @group.members[move.member].blooms.size
+  }
+
   var moves = List<Move>(), at_least = clashes
   for member in 0..@picks.size {
     if @picks[member] is not none { continue }

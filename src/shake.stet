@@ -1,14 +1,24 @@
 // Improves the dates of a group that's too large to search in full, by taking a few members out at
 // a time and putting them back.
 import random
-import ./groups { Group, Picks }
+import ./groups { Group, Picks, are_all_dated, fit, is_well_formed }
 
 const seed = 1  // It's fixed, so that a garden always gets the same plan.
 const most_taken_out = 6
 const patience = 1000  // Rounds for each member, since the last gain, before the rest are skipped.
 
-// Never adds to the number of clashes. Every member has to have a date.
+// Each position is in the group, and none is there twice.
+spec fn are_members(group: Group, positions: [Size]) -> Bool {
+  every j, position in positions {
+    position < group.members.size and every i in 0..j { positions[i] != position }
+  }
+}
+
+// Never adds to the number of clashes.
 pub fn improve(group: Group, edit picks: Picks, steps: Int) {
+  proved require is_well_formed(group) and fit(group, picks) and are_all_dated(picks)
+  claim fit(group, picks) and are_all_dated(picks)
+
   var rng = random.new(seed), clashes = group.clashes(picks), steps_left = steps, idle_rounds = 0
   while clashes > 0 and steps_left > 0 and idle_rounds < patience * picks.size {
     moved = a_few_neighbors(group, edit rng)
@@ -21,6 +31,9 @@ pub fn improve(group: Group, edit picks: Picks, steps: Int) {
 
 // Takes a short random walk from rival to rival.
 fn a_few_neighbors(group: Group, edit rng: random.Rng) -> List<Size> {
+  proved require is_well_formed(group)
+  claim result.size <= most_taken_out and are_members(group, result)
+
   var member: Size = rng.below(group.members.size), found = List<Size>()
   for _ in 0..rng.between(1, most_taken_out) {
     _ = found.push_unique(member)
@@ -33,6 +46,10 @@ fn a_few_neighbors(group: Group, edit rng: random.Rng) -> List<Size> {
 // Gives these members new dates, unless that adds clashes. Returns how many it has removed. Changes
 // that gain nothing are kept, since they make room for later ones.
 fn try_moving(group: Group, edit picks: Picks, members: [Size], edit rng: random.Rng) -> Int {
+  proved require is_well_formed(group) and fit(group, picks) and are_all_dated(picks)
+  proved require members.size <= most_taken_out and are_members(group, members)
+  claim fit(group, picks) and are_all_dated(picks)
+
   before = members.map(member => picks[member])
   var gain = 0
   for member in members {
@@ -54,6 +71,8 @@ fn try_moving(group: Group, edit picks: Picks, members: [Size], edit rng: random
 
 // Returns the ends of each run of blooms with the fewest clashes. The middle would waste room.
 fn snug_best(counts: [Int]) -> List<Size> {
+  claim every end in result { end < counts.size }
+
   fewest = counts.min() else return []
   var ends = List<Size>()
   for i, count in counts {

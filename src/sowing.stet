@@ -10,7 +10,7 @@ import ./growth {
   Crop, Season, are_possible_crops, flower_in_order, is_fit_to_sow, is_last_to_ripen, is_sound,
   would_ripen,
 }
-import ./groups { Group, Picks }
+import ./groups { Group, Picks, are_all_dated, fit, is_well_formed }
 import ./settle
 import ./shake
 
@@ -198,6 +198,9 @@ fn choose(
   effort: Effort,
 ) -> (List<Size>, Bool) {
   proved require every own in crops { flower_in_order(own) }
+  proved require every pair in related { pair.second < crops.size }
+  claim result.0.size == crops.size
+  claim every i, own in crops { own.is_empty() or result.0[i] < own.size }
 
   // The other pairs come out the same whatever is chosen.
   pairs = related.filter(pair => crossing.can_be_parted(crops[pair.first], crops[pair.second], gap))
@@ -215,6 +218,9 @@ fn choose(
 
 // The quick searches come first, since a good answer lets the full one skip more.
 fn search(group: Group, effort: Effort) -> (Picks, Bool) {
+  proved require is_well_formed(group)
+  claim fit(group, result.0) and are_all_dated(result.0)
+
   half_the_steps = Int(effort) * 1_000_000 / 2
   var picks = settle.first_picks(group)
   settle.settle(group, edit picks)
