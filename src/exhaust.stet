@@ -20,7 +20,11 @@ type Search {
 }
 
 spec fn Search.is_in_order(self) -> Bool {
-  is_well_formed(@group) and fit(@group, @picks) and fit(@group, @best) and are_all_dated(@best)
+  is_well_formed(@group)
+    and fit(@group, @picks)
+    and fit(@group, @best)
+    and are_all_dated(@best)
+    and 0 <= @fewest <= Int.max_value() / 2
 }
 
 // Replaces the picks if others have fewer clashes. Returns true if none can have fewer than the
@@ -45,7 +49,7 @@ pub fn improve(group: Group, edit picks: Picks, steps: Int) -> Bool {
 // Tries each way to date the remaining members after `turn`. `clashes` is the number so far, which
 // has to be below the best.
 fn Search.explore(edit self, clashes: Int, turn: Turn) {
-  proved require @is_in_order()
+  proved require @is_in_order() and 0 <= clashes < @fewest
   claim @is_in_order() and @group == old @group
 
   if @picks.all(pick => pick is not none) {
@@ -64,13 +68,16 @@ fn Search.explore(edit self, clashes: Int, turn: Turn) {
 
 // Returns the moves worth trying, with the fewest clashes first. There are none at a dead end.
 fn Search.next_moves(edit self, clashes: Int, turn: Turn) -> List<Move> {
-  proved require @is_in_order()
+  proved require @is_in_order() and 0 <= clashes < @fewest
+  claim every move in result { 0 <= move.clashes <= 1 << 56 }
   claim every move in result {
     move.member < @group.members.size and move.pick < @group.members[move.member].blooms.size
   }
 
   var moves = List<Move>(), at_least = clashes
   for member in 0..@picks.size {
+    invariant 0 <= at_least < @fewest
+
     if @picks[member] is not none { continue }
     if @steps_left <= 0 {
       @has_given_up = true

@@ -81,7 +81,7 @@ spec fn days_between_frosts(garden: Garden) -> Int {
   garden.autumn_frost.day_number() - garden.spring_frost.day_number()
 }
 
-spec fn warmths_given(garden: Garden, day: Int) -> Int {
+pub spec fn warmths_given(garden: Garden, day: Int) -> Int {
   garden.warmth.count(spell => spell.from.day_number() <= day <= spell.to.day_number())
 }
 

@@ -205,11 +205,16 @@ pub fn Group.steps_to_count(self, member: Size) -> Int {
 // Counts the pairs of rivals that are too close.
 pub fn Group.clashes(self, picks: Picks) -> Int {
   proved require is_well_formed(self) and fit(self, picks) and are_all_dated(picks)
+  claim 0 <= result <= Int.max_value() / 2
 
   var from_both_sides = 0
   for member, pick in picks {
-    from_both_sides += @clashes_by_bloom(member, picks)[pick else panic("every member has a date")]
+    own = @clashes_by_bloom(member, picks)[pick else panic("every member has a date")]
+    from_both_sides = from_both_sides.checked_add(own) else too_many_to_count()
   }
 
   from_both_sides / 2
 }
+
+// That would take 2^62 pairs of relatives, which no machine's memory holds.
+pub fn too_many_to_count() -> never { panic("the number of clashes overflowed") }

@@ -1,7 +1,7 @@
 // Turns a variety's needs for warmth into dates.
 import time { Date }
 import ./calendar { Span }
-import ./garden { Garden, Need, Variety, Warmth, has_mistake, is_valid }
+import ./garden { Garden, Need, Variety, Warmth, has_mistake, is_valid, warmths_given }
 
 // What becomes of a variety that's sown on one day.
 pub data Crop { sow: Date, flowering: Span, ripe: Date }
@@ -155,6 +155,7 @@ pub fn Season.of(garden: Garden) -> Season {
   garden.check()
   var daily = List<Warmth>()
   for day in garden.first_day()..garden.last_day() + 1 {
+    prove warmths_given(garden, day) == 1
     spell = garden.warmth.first_where(spell => spell.has(day))
       else panic("a checked garden has warmth for each day")
     daily.push(spell.per_day)

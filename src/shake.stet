@@ -52,12 +52,17 @@ fn try_moving(group: Group, edit picks: Picks, members: [Size], edit rng: random
 
   before = members.map(member => picks[member])
   var gain = 0
-  for member in members {
+  for done, member in members {
+    invariant fit(group, picks) and 0 <= gain <= done * (1 << 56)
+    invariant every later in members[done..] { picks[later] is not none }
+
     pick = picks[member].take() else panic("every member has a date")
     gain += group.clashes_by_bloom(member, picks)[pick]
   }
 
-  for member in members {
+  for done, member in members {
+    invariant fit(group, picks) and -done * (1 << 56) <= gain
+
     counts = group.clashes_by_bloom(member, picks)
     pick = rng.choice(snug_best(counts)) else panic("a member has at least one bloom")
     picks[member] = pick
@@ -72,10 +77,13 @@ fn try_moving(group: Group, edit picks: Picks, members: [Size], edit rng: random
 // Returns the ends of each run of blooms with the fewest clashes. The middle would waste room.
 fn snug_best(counts: [Int]) -> List<Size> {
   claim every end in result { end < counts.size }
+  claim result.is_empty() == counts.is_empty()
 
   fewest = counts.min() else return []
   var ends = List<Size>()
   for i, count in counts {
+    invariant ends.is_empty() == not counts[..i].has(fewest)
+
     if count != fewest { continue }
     if counts.get(i - 1) != fewest or counts.get(i + 1) != fewest { ends.push(i) }
   }

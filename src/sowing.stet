@@ -109,6 +109,9 @@ spec fn is_for(cover: Cover, i: Int, j: Int) -> Bool {
 
 // Fails with a `garden.Mistake` if the garden has one.
 pub fn plan(garden: Garden, effort: Effort = default_effort) -> Plan {
+  // Either exception would take a group of relatives far larger than a seed library.
+  claim never panics except ["deep recursion", groups.too_many_to_count]
+
   // A garden is refused if it has a mistake, and only for one that it has.
   claim succeeds == is_valid(garden)
   claim if fails mistake { has_mistake(garden, mistake) }
@@ -238,6 +241,7 @@ fn covers_for(
 ) -> List<Cover> {
   proved require every pair in related { can_cross(garden, pair.first, pair.second) }
   proved require are_in_order(related) and lists_possible_crops(garden, crops)
+  proved require outcomes.size == garden.varieties.size
   proved require every outcome in outcomes {
     if outcome is :sown(crop) { lies_in_season(garden, crop.flowering) }
   }
@@ -302,6 +306,8 @@ fn doubtful_pairs(garden: Garden, outcomes: [Outcome], related: [Pair]) -> List<
 }
 
 fn outcome_of(season: Season, variety: Variety, crops: [Crop], pick: Size) -> Outcome {
+  proved require crops.is_empty() or pick < crops.size
+
   if crops.is_empty() { :left_out(why_left_out(season, variety)) } else { :sown(crops[pick]) }
 }
 
