@@ -1,6 +1,7 @@
 // These tests run the real main on a simulated machine.
 import server/scenarios { CommandResult, run_command }
-import ./printed { json_of, random_garden, read_back }
+import ./printed { json_of, read_back }
+import ./samples { random_garden }
 
 const example: [u8] = embed "../examples/garden.json"
 const example_plan: [u8] = embed "../examples/plan.txt"

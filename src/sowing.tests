@@ -1,4 +1,5 @@
-import ./samples { days, june, june_garden, variety }
+import random
+import ./samples { days, june, june_garden, random_garden, variety }
 
 test "a variety with no relatives is sown on the first day at home" {
   garden = Garden { ..june_garden([variety("a", 30, 50, 100)]), away: [days(1, 3)] }
@@ -63,4 +64,46 @@ test "a sowing isn't delayed past ripening to save a cover" {
 test "of three relatives with room for two, one pair is flagged as crowded" {
   planned = plan(june_garden(["a", "b", "c"].map(name => variety(name, 30, 50, 220, ["a", "b"]))))
   expect planned.covers.map(cover => cover.is_unavoidable) == [false]
+}
+
+test "one group's unfinished search makes the whole plan unsure" {
+  trio = ["a", "b", "c"].map(name => variety(name, 30, 50, 220, ["a", "b"]))
+  couple = ["x", "y"].map(name => variety(name, 30, 50, 100, ["x"]))
+  expect plan(june_garden(couple), 0).has_fewest_covers
+  expect not plan(june_garden(each(trio + couple, couple + trio)), 0).has_fewest_covers
+}
+
+test "effort saves covers in a group that's too large to search in full" {
+  // Three sowing dates fit, and relatives' numbers differ modulo 3, so no cover is needed.
+  var rng = random.new(each(1, 2, 3))
+  everyone = List.filled_by(60, i => i)
+  garden = june_garden(everyone.map(i => {
+    relatives = everyone.filter(j => j % 3 != i % 3 and rng.below(14) == 0)
+    variety("v{i}", 30, 50, 190, relatives.map(j => "v{j}"))
+  }))
+
+  // The search needn't find that in so large a group, but it can't be sure until it has.
+  planned = plan(garden, 4)
+  expect planned.covers.size <= 1 < plan(garden, 0).covers.size
+  expect planned.has_fewest_covers == planned.covers.is_empty()
+}
+
+// The covers that one variety would need with this crop, if the others kept their dates.
+fn covers_needed(garden: Garden, planned: Plan, position: Int, crop: Crop) -> Int {
+  crossing.related_pairs(garden).count(pair => {
+    if pair.first != position and pair.second != position { return false }
+    :sown(other) = planned.outcomes[pair.first + pair.second - position] else return false
+    not crossing.are_apart(crop.flowering, other.flowering, garden.gap_days)
+  })
+}
+
+test "in a larger garden, each variety has its earliest date with the fewest covers" (seed: Int) {
+  garden = random_garden(seed)
+  planned = plan(garden, 0)
+  season = Season.of(garden)
+  for i, outcome in planned.outcomes {
+    :sown(crop) = outcome else continue
+    crops = season.possible_crops(garden.varieties[i])
+    expect crops.min_by(other => covers_needed(garden, planned, i, other)) == crop
+  }
 }
