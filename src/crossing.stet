@@ -77,18 +77,9 @@ pub fn indirect_pairs(variety_count: Size, related: [Pair]) -> List<Pair> {
   relatives = relatives_of_each(variety_count, related)
   var pairs = List<Pair>()
   for first, own in relatives {
-    invariant every i in 0..first {
-      every j in i + 1..variety_count {
-        if are_indirect(variety_count, related, i, j) { lists(pairs, i, j) }
-      }
-    }
-
     spec before = pairs
     for second in first + 1..variety_count {
       invariant before.is_prefix_of(pairs)
-      invariant every j in first + 1..second {
-        if are_indirect(variety_count, related, first, j) { lists(pairs, first, j) }
-      }
 
       prove (not own.has(second) and own.has_any(relatives[second]))
         == are_indirect(variety_count, related, first, second)
@@ -110,7 +101,6 @@ fn relatives_of_each(variety_count: Size, related: [Pair]) -> List<Set<Size>> {
 
   var relatives = List.filled(variety_count, Set<Size>())
   for at, pair in related {
-    invariant relatives.size == variety_count
     invariant every i in 0..variety_count {
       every j: Size { relatives[i].has(j) == links(related[..at], i, j) }
     }

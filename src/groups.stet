@@ -88,7 +88,6 @@ pub fn split(crops: [List<Crop>], pairs: [Pair], gap: GapDays) -> List<Group> {
 
   var rivals = List.filled(crops.size, List<Size>())
   for pair in pairs {
-    invariant rivals.size == crops.size
     invariant every i, own in rivals {
       (own.size == 0 or can_be_dated(crops, i))
         and every rival in own { can_be_dated(crops, rival) }
@@ -121,7 +120,6 @@ fn group_around(start: Size, crops: [List<Crop>], rivals: [List<Size>], gap: Gap
   var found: List<Size> = [start], positions = Map<Size, Size>(), members = List<Member>()
   positions[start] = 0
   while members.size < found.size {
-    invariant members.size <= found.size and found.size > 0
     invariant every one in found { can_be_dated(crops, one) }
     invariant every _, position in positions { position < found.size }
     invariant every one in members {
@@ -132,10 +130,7 @@ fn group_around(start: Size, crops: [List<Crop>], rivals: [List<Size>], gap: Gap
 
     variety = found[members.size]
     var member = Member { variety, blooms: crops[variety].map(crop => bloom_of(crop)), rivals: [] }
-    spec found_before = found.size
     for rival in rivals[variety] {
-      invariant found.size >= found_before
-      invariant every one in found { can_be_dated(crops, one) }
       invariant every _, position in positions { position < found.size }
       invariant every position in member.rivals { position < found.size }
 
@@ -168,7 +163,6 @@ pub fn Group.clashes_by_bloom(self, member: Size, picks: Picks) -> List<Int> {
   var counts = List.filled(blooms.size + 1, 0)
   spec rivals = @members[member].rivals
   for done, rival in @members[member].rivals {
-    invariant counts.size == blooms.size + 1
     invariant every at, count in counts {
       count
         == clash_count(self, picks, rivals[..done], blooms, at)
@@ -183,7 +177,6 @@ pub fn Group.clashes_by_bloom(self, member: Size, picks: Picks) -> List<Int> {
 
   counts.truncate(blooms.size)
   for i in 1..counts.size {
-    invariant counts.size == blooms.size
     invariant every at, count in counts {
       count
         == clash_count(self, picks, rivals, blooms, at)

@@ -140,6 +140,7 @@ pub proof fn no_crop_is_missing(garden: Garden, variety: Variety, crops: [Crop])
   } by {
     if crops.first_where(listed => listed.sow.day_number() == crop.sow.day_number())
         is some(listed) {
+      // They're sown on the same day, so neither flowers earlier than the other.
       later_sowing_flowers_no_earlier(garden, variety, listed, crop)
       later_sowing_flowers_no_earlier(garden, variety, crop, listed)
     }
@@ -207,6 +208,7 @@ fn Season.grow(self, variety: Variety, sown: Int) -> Crop? {
   }
 }
 
+// Returns a crop for each day on which the variety can be sown, with the earliest first.
 pub fn Season.possible_crops(self, variety: Variety) -> List<Crop> {
   claim are_possible_crops(@garden, variety, result)
   claim flower_in_order(result)

@@ -10,7 +10,6 @@ pub fn first_picks(group: Group) -> Picks {
   var order = List.filled_by(group.members.size, member => member)
   order.sort_by(member => group.members[member].blooms[0].last)
   for done, member in order {
-    invariant fit(group, picks)
     invariant every earlier in order[..done] { picks[earlier] is not none }
 
     picks[member] = earliest_best(group.clashes_by_bloom(member, picks))

@@ -52,10 +52,7 @@ fn try_moving(group: Group, edit picks: Picks, members: [Size], edit rng: random
 
   before = members.map(member => picks[member])
   var gain = 0
-  for done, member in members {
-    invariant fit(group, picks) and 0 <= gain <= done * (1 << 56)
-    invariant every later in members[done..] { picks[later] is not none }
-
+  for member in members {
     pick = picks[member].take() else panic("every member has a date")
     gain += group.clashes_by_bloom(member, picks)[pick]
   }
