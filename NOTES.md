@@ -9,6 +9,8 @@
 - **Can anything be sown before the last spring frost,** indoors or because it's hardy? Taken as no.
 - **Does time away rule out more than sowing?** Taken as no, so covers or ripe seed may be due while
   the gardener is away.
+- **Should two names that look the same, such as "Kale" with and without a trailing space, be refused
+  as a repeated name?** Taken as no, since names are matched exactly. The printed plan numbers them.
 
 ## Rules that must always hold
 1. Two of my varieties that can cross never flower together, unless the plan tells me to cover them.
@@ -19,6 +21,8 @@
 5. The dates for flowering and ripening follow from the warmth that I gave, day by day.
 6. No variety goes missing: each gets a sowing date, unless no date would ripen it, and then I'm told.
 7. I'm not told to cover a pair that can't cross, or that the plan keeps apart.
+8. A garden with a mistake, such as a misspelled relative, is refused, and any other gets a plan.
+9. The printed plan gives each variety and each cover once, with its own name, dates and true reason.
 
 ## Other rules that a user would notice
 - Warmth counts from the day after sowing, and has at most two decimal places.

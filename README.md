@@ -65,24 +65,57 @@ fn print_sowing_dates(source: [u8]) {
 
 ## What's proved and what's tested
 
-These are proved of every plan that `sowing.plan` returns:
+These are proved of every call of `sowing.plan`:
+
+- A garden is refused if, and only if, its frosts leave no day between them or are more than 366 days
+  apart, a day of the season has no warmth or more than one, a name is repeated, or a relative isn't
+  in the garden. The mistake that's reported is one that the garden has.
+- It doesn't panic, unless a group of relatives is so large that the search runs out of stack or
+  can't count its pairs in 64 bits. Running out of memory isn't covered, and that the search comes to
+  an end is only tested.
+
+These are proved of every plan that it returns:
 
 - Two relatives are never in flower on the same day, unless they're flagged for covering on that day.
 - A pair is flagged if, and only if, they're relatives, both are sown, and fewer than `gap_days` whole
-  days lie between their flowering.
+  days lie between their flowering. No pair is flagged twice.
+- A cover's days are exactly the days of the season that are within the gap of both flowering spans.
+- A cover says "no dates part them" if, and only if, no two days that are fit for sowing would keep
+  that pair apart.
 - Every crop is sown after the spring frost, never on a day away, and ripens before the day of the
   autumn frost.
 - A crop's flowering and ripening dates are the days on which the warmth since sowing first meets its
   needs. Flowering that would outlast the season ends on the season's last day.
-- Each variety is sown, unless there's no day at home from which it would ripen.
+- Each variety is sown, unless there's no day at home from which it would ripen. Then the reason is
+  true: either no day would do, or the date given is the last that would.
+- The doubtful pairs are exactly those that flower too close and only share a relative, once each.
 
-These are only tested, the first three against a slow model that tries every date in small gardens:
+It's also proved that a later sowing never begins or ends its flowering earlier, and that the search
+gets each variety's dates in that order. What the search makes of them is only tested.
 
-- A garden with no mistake gets a plan, and it has the fewest covers unless it says otherwise.
-- No one variety could be sown earlier without another cover.
-- The reasons given for a cover or for leaving a variety out, and the list of pairs that only share a
-  relative.
-- Reading the garden, refusing its mistakes, and printing the plan.
+These are proved of the text that `report.text` writes for a plan:
+
+- The calendar has one row for each variety that's sown, in the order of sowing, with its own name and
+  dates. This proof stops where the rows are handed to Stet's library to be lined up in columns.
+- After the calendar there's one line for each cover, each doubtful pair and each variety left out,
+  with its own names, dates and reason. Apart from their titles, and the warning if the search stopped
+  early, there's nothing else.
+
+The proofs take Stet's own library to do what it says.
+
+These are checked at run time, as a garden is read or built: no warmth or gap is negative, no name is
+blank, no run of days ends before it begins, and a variety's needs are above 0 with `first_flower` the
+least.
+
+These are only tested:
+
+- A plan has the fewest covers unless it says otherwise, and no one variety could be sown earlier
+  without another cover. A slow model tries every date in small gardens, and random larger ones are
+  checked a variety at a time.
+- Reading the JSON, and the way from there to what the command prints. Random gardens are run through
+  the command, and its text is read back and compared with the library's plan.
+- Varieties are numbered in print if two names would look the same.
+- The wording of refusals, and the exit codes.
 
 A plan is only as good as the warmth that it's given. A real year will differ, which is what the gap
 is for. Nothing is added for ripening, so give an earlier `autumn_frost` if you want a margin there.
