@@ -6,8 +6,8 @@ library, with a small command that drives it.
 
 ## The command
 
-    stet build
-    tmp/main examples/garden.json
+    stet build src/sow/main.stet -o tmp/sow
+    tmp/sow examples/garden.json
 
 That prints:
 
@@ -45,18 +45,20 @@ A garden is a JSON file like [examples/garden.json](examples/garden.json). Dates
 
 ## The library
 
-`sowing.plan` in [src/sowing.stet](src/sowing.stet) takes a `Garden` and returns a `Plan`. Build the
-garden in code, or read it from JSON. The library uses no files and no clock.
+Add it to a Stet project with `stet add DIR seeds/sowing`, where DIR is this folder. `sowing.plan` in
+[sowing.stet](sowing.stet) takes a `Garden` and returns a `Plan`. Build the garden in code from the
+types in [garden.stet](garden.stet), or read it from JSON. `report.text` in
+[report.stet](report.stet) writes a plan as the command does. The library uses no files and no clock.
 
 ```stet
-import /src/garden { Garden }
-import /src/sowing
+import seeds/sowing
+import seeds/sowing/garden { Garden }
 
 fn print_sowing_dates(source: [u8]) {
-  garden = Garden.from_json(source)
-  plan = sowing.plan(garden)
+  my_garden = Garden.from_json(source)
+  plan = sowing.plan(my_garden)
   for i, outcome in plan.outcomes {
-    if outcome is :sown(crop) { Console.print("{garden.varieties[i].name}: {crop.sow}") }
+    if outcome is :sown(crop) { Console.print("{my_garden.varieties[i].name}: {crop.sow}") }
   }
 
   Console.print("pairs to cover: {plan.covers.size}")

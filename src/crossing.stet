@@ -1,7 +1,7 @@
 // Which varieties can cross, and when their flowering is too close.
 import time { Date }
+import ../garden { GapDays, Garden, is_in_season }
 import ./calendar { Span }
-import ./garden { GapDays, Garden, is_in_season }
 import ./growth { Crop, flower_in_order }
 
 // Two varieties, by their positions in the garden's list.

@@ -1,7 +1,7 @@
 // The search's view of a garden: groups of varieties whose sowing dates affect each other.
 import time { DayNumber }
+import ../garden { GapDays }
 import ./crossing { Pair }
-import ./garden { GapDays }
 import ./growth { Crop, flower_in_order }
 
 // A span of flowering, as day numbers.

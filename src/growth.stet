@@ -1,7 +1,7 @@
 // Turns a variety's needs for warmth into dates.
 import time { Date }
+import ../garden { Garden, Need, Variety, Warmth, has_mistake, is_valid, warmths_given }
 import ./calendar { Span }
-import ./garden { Garden, Need, Variety, Warmth, has_mistake, is_valid, warmths_given }
 
 // What becomes of a variety that's sown on one day.
 pub data Crop { sow: Date, flowering: Span, ripe: Date }

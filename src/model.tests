@@ -1,8 +1,8 @@
 // Compares whole plans with a slow model that's written from the spec, and uses none of the code.
 import time { Date }
-import ./garden { Garden, Need, Warmth }
+import ../garden { Garden, Need, Warmth }
+import ../sowing { Outcome, Plan, Reason }
 import ./samples { days, june, spell, variety }
-import ./sowing { Outcome, Plan, Reason }
 
 const season = 10  // The days are numbered from 1.
 

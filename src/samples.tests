@@ -1,8 +1,8 @@
 // Short ways to write gardens in tests.
 import random
 import time { Date }
+import ../garden { Garden, Need, Spell, Variety, Warmth }
 import ./calendar { Span }
-import ./garden { Garden, Need, Spell, Variety, Warmth }
 
 // Returns the nth day of June 2027, counting on into other months.
 pub fn june(n: Int) -> Date {

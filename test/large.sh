@@ -2,6 +2,10 @@
 # Plans a whole seed library: 600 varieties that can all cross, in the longest season there can be.
 set -eu
 
+work=$(mktemp -d)
+trap 'rm -rf "$work"' EXIT
+cd "$work"
+
 awk 'BEGIN {
   print "{\"spring_frost\": \"2027-12-31\", \"autumn_frost\": \"2028-12-31\", \"gap_days\": 5,"
   print "\"warmth\": [{\"from\": \"2028-01-01\", \"to\": \"2028-12-31\", \"per_day\": 10}],"

@@ -1,4 +1,4 @@
-import ./samples { days, june_garden, variety }
+import ./src/samples { days, june_garden, variety }
 
 fn report_on(garden: Garden) -> Text { text(garden, sowing.plan(garden)) }
 

@@ -4,10 +4,10 @@
 // sowing plan.
 import cli
 import io
+import sowing { Effort }
 import system
-import ./garden { Garden }
-import ./report
-import ./sowing { Effort }
+import sowing/garden { Garden }
+import sowing/report
 
 // Chooses sowing dates that keep related plants from flowering together.
 data Options {

@@ -1,10 +1,10 @@
 // These tests run the real main on a simulated machine.
 import server/scenarios { CommandResult, run_command }
+import ../samples { random_garden }
 import ./printed { json_of, read_back }
-import ./samples { random_garden }
 
-const example: [u8] = embed "../examples/garden.json"
-const example_plan: [u8] = embed "../examples/plan.txt"
+const example: [u8] = embed "../../examples/garden.json"
+const example_plan: [u8] = embed "../../examples/plan.txt"
 
 fn with_tool(scene: fn()) {
   scenarios.run(main, autostart: false, files: [("garden.json", example.utf8_lossy())], scene)

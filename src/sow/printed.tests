@@ -1,12 +1,12 @@
 // Follows random gardens from their JSON to the text that the command prints, and reads that text
 // back as a gardener would. It uses nothing of the code that writes the report.
 import time { Date }
-import ./calendar { Span }
-import ./crossing { Pair }
-import ./garden { Garden }
-import ./growth { Crop }
-import ./samples { random_garden }
-import ./sowing { Cover, Outcome, Plan, Reason }
+import ../../garden { Garden }
+import ../../sowing { Cover, Outcome, Plan, Reason }
+import ../calendar { Span }
+import ../crossing { Pair }
+import ../growth { Crop }
+import ../samples { random_garden }
 
 // Writes the garden as README.md describes it.
 pub fn json_of(garden: Garden) -> Text {

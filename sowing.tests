@@ -1,5 +1,5 @@
 import random
-import ./samples { days, june, june_garden, random_garden, variety }
+import ./src/samples { days, june, june_garden, random_garden, variety }
 
 test "a variety with no relatives is sown on the first day at home" {
   garden = Garden { ..june_garden([variety("a", 30, 50, 100)]), away: [days(1, 3)] }

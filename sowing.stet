@@ -1,18 +1,23 @@
 // The library's entry point: `plan` chooses the sowing dates for a garden.
+
+pub module
+
 import time { Date }
-import ./calendar { Span }
-import ./crossing {
-  Pair, are_in_order, can_cross, is_before, is_near, lies_in_season, lists, whole_days_between,
+import ./garden { GapDays, Garden, Mistake, Span, Variety, has_mistake, is_valid }
+import ./src/crossing {
+  are_in_order, can_cross, is_before, is_near, lies_in_season, lists, whole_days_between,
 }
-import ./exhaust
-import ./garden { GapDays, Garden, Variety, has_mistake, is_valid }
-import ./growth {
-  Crop, Season, are_possible_crops, flower_in_order, is_fit_to_sow, is_last_to_ripen, is_sound,
+import ./src/exhaust
+import ./src/growth {
+  Season, are_possible_crops, flower_in_order, is_fit_to_sow, is_last_to_ripen, is_sound,
   would_ripen,
 }
-import ./groups { Group, Picks, are_all_dated, fit, is_well_formed }
-import ./settle
-import ./shake
+import ./src/groups { Group, Picks, are_all_dated, fit, is_well_formed }
+import ./src/settle
+import ./src/shake
+
+pub type Crop = growth.Crop
+pub type Pair = crossing.Pair
 
 pub type Reason =
   | too_cool            // No sowing after the spring frost would ripen.
@@ -108,7 +113,7 @@ spec fn is_for(cover: Cover, i: Int, j: Int) -> Bool {
 }
 
 // Fails with a `garden.Mistake` if the garden has one.
-pub fn plan(garden: Garden, effort: Effort = default_effort) -> Plan {
+pub fn plan(garden: Garden, effort: Effort = default_effort) -> Plan fails Mistake {
   // Either exception would take a group of relatives far larger than a seed library.
   claim never panics except ["deep recursion", groups.too_many_to_count]
 

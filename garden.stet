@@ -1,7 +1,12 @@
 // What a gardener supplies, and the mistakes that it can have.
+
+pub module
+
 import json { Json }
 import time { Date }
-import ./calendar { Span }
+import ./src/calendar
+
+pub type Span = calendar.Span
 
 // Degree-days. Any scale will do, as long as the whole garden uses the same one.
 pub type Warmth = Decimal(2) where it >= 0, "must not be negative"
@@ -64,16 +69,18 @@ const days_in_a_leap_year = 366
 
 // Reads a garden from JSON. An unknown field is refused, since a misspelled `away` or `relatives`
 // would otherwise give a plan that looks safe and isn't.
-pub fn Garden.from_json(source: [u8]) -> Garden { json.decode_strict<Garden>(source) }
+pub fn Garden.from_json(source: [u8]) -> Garden fails json.Error {
+  json.decode_strict<Garden>(source)
+}
 
 // The season is the days between the two frosts. These are its ends, as day numbers.
-pub fn Garden.first_day(self) -> Int { @spring_frost.day_number() + 1 }
-pub fn Garden.last_day(self) -> Int { @autumn_frost.day_number() - 1 }
+internal fn Garden.first_day(self) -> Int { @spring_frost.day_number() + 1 }
+internal fn Garden.last_day(self) -> Int { @autumn_frost.day_number() - 1 }
 
-pub fn Spell.has(self, day: Int) -> Bool { @from.day_number() <= day <= @to.day_number() }
+internal fn Spell.has(self, day: Int) -> Bool { @from.day_number() <= day <= @to.day_number() }
 
 // The day is after the spring frost and before the autumn one.
-pub spec fn is_in_season(garden: Garden, day: Int) -> Bool {
+internal spec fn is_in_season(garden: Garden, day: Int) -> Bool {
   garden.spring_frost.day_number() < day < garden.autumn_frost.day_number()
 }
 
@@ -81,7 +88,7 @@ spec fn days_between_frosts(garden: Garden) -> Int {
   garden.autumn_frost.day_number() - garden.spring_frost.day_number()
 }
 
-pub spec fn warmths_given(garden: Garden, day: Int) -> Int {
+internal spec fn warmths_given(garden: Garden, day: Int) -> Int {
   garden.warmth.count(spell => spell.from.day_number() <= day <= spell.to.day_number())
 }
 
@@ -109,12 +116,12 @@ spec fn has_known_relatives(garden: Garden) -> Bool {
 }
 
 // The garden has no mistake.
-pub spec fn is_valid(garden: Garden) -> Bool {
+internal spec fn is_valid(garden: Garden) -> Bool {
   has_valid_season(garden) and has_distinct_names(garden.varieties) and has_known_relatives(garden)
 }
 
 // The garden really has this mistake, on the date or with the names that it gives.
-pub spec fn has_mistake(garden: Garden, mistake: Mistake) -> Bool {
+internal spec fn has_mistake(garden: Garden, mistake: Mistake) -> Bool {
   match mistake {
     :no_season => days_between_frosts(garden) < 2
     :season_over_a_year => days_between_frosts(garden) > 366
@@ -135,7 +142,7 @@ pub spec fn has_mistake(garden: Garden, mistake: Mistake) -> Bool {
 }
 
 // Fails with the first mistake that would make a plan for this garden misleading.
-pub fn Garden.check(self) {
+pub fn Garden.check(self) fails Mistake {
   claim succeeds == is_valid(self)
   claim if fails mistake { has_mistake(self, mistake) }
 

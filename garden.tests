@@ -1,4 +1,4 @@
-import ./samples { june, june_garden, spell, variety }
+import ./src/samples { june, june_garden, spell, variety }
 
 test "the season has at least one day, and at most a year" {
   var garden = Garden { ..june_garden([]), warmth: [spell(1, 400, 10)] }

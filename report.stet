@@ -1,12 +1,15 @@
 // Writes a plan for a gardener to read.
+
+pub module
+
 import printf
 import time { date_text }
 import unicode
-import ./calendar { Span }
-import ./crossing { Pair }
 import ./garden { Garden }
-import ./growth { Crop }
 import ./sowing { Cover, Outcome, Plan, Reason }
+import ./src/calendar { Span }
+import ./src/crossing { Pair }
+import ./src/growth { Crop }
 
 data Sowing { variety: Size, crop: Crop }
 
