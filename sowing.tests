@@ -73,19 +73,29 @@ test "one group's unfinished search makes the whole plan unsure" {
   expect not plan(june_garden(each(trio + couple, couple + trio)), 0).has_fewest_covers
 }
 
-test "effort saves covers in a group that's too large to search in full" {
-  // Three sowing dates fit, and relatives' numbers differ modulo 3, so no cover is needed.
-  var rng = random.new(each(1, 2, 3))
+// Three sowing dates fit, and relatives' numbers differ modulo 3, so no cover is needed.
+fn garden_needing_no_cover(seed: Int) -> Garden {
+  var rng = random.new(seed)
   everyone = List.filled_by(60, i => i)
-  garden = june_garden(everyone.map(i => {
+  june_garden(everyone.map(i => {
     relatives = everyone.filter(j => j % 3 != i % 3 and rng.below(14) == 0)
     variety("v{i}", 30, 50, 190, relatives.map(j => "v{j}"))
   }))
+}
+
+test "effort saves covers in a group that's too large to search in full" {
+  garden = garden_needing_no_cover(each(1, 2, 3))
 
   // The search needn't find that in so large a group, but it can't be sure until it has.
   planned = plan(garden, 4)
   expect planned.covers.size <= 1 < plan(garden, 0).covers.size
   expect planned.has_fewest_covers == planned.covers.is_empty()
+}
+
+test "a search that's stuck at a low effort gets further at the default" {
+  set_time_limit(120s)
+  planned = plan(garden_needing_no_cover(each(1, 2, 3)))
+  expect planned.covers.is_empty() and planned.has_fewest_covers
 }
 
 // The covers that one variety would need with this crop, if the others kept their dates.
