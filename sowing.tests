@@ -1,4 +1,5 @@
 import random
+import ./garden { Need }
 import ./src/samples { days, june, june_garden, random_garden, variety }
 
 test "a variety with no relatives is sown on the first day at home" {
@@ -95,6 +96,36 @@ test "effort saves covers in a group that's too large to search in full" {
 test "a search that's stuck at a low effort gets further at the default" {
   set_time_limit(120s)
   planned = plan(garden_needing_no_cover(each(1, 2, 3)))
+  expect planned.covers.is_empty() and planned.has_fewest_covers
+}
+
+// Some dates keep every pair of relatives apart, since relatives are only drawn from the varieties
+// that those dates part. Their needs differ, and they're few enough to leave the search false
+// leads.
+fn garden_with_hidden_plan(seed: Int, size: Size) -> Garden {
+  var rng = random.new(seed), flowering = List<(Int, Int)>(), varieties = List<Variety>()
+  for i in 0..size {
+    (sown, to_flower, in_flower) = (rng.between(1, 12), rng.between(2, 4), rng.between(0, 2))
+    (from, to) = (sown + to_flower, sown + to_flower + in_flower)
+    var relatives = List<Text>()
+    for j, other in flowering {
+      is_apart = max(from, other.0) - min(to, other.1) > 2
+      if is_apart and rng.below(size) < 12 { relatives.push("v{j}") }
+    }
+
+    flowering.push((from, to))
+    varieties.push(
+      variety("v{i}", Need(10 * to_flower), Need(10 * (to_flower + in_flower)), 180, relatives)
+    )
+  }
+
+  june_garden(varieties)
+}
+
+// The seeds are fixed, since the search doesn't promise this of every such garden.
+test "at the default effort, gardens that need no cover get none" {
+  set_time_limit(120s)
+  planned = plan(garden_with_hidden_plan(each(0..20), each(30, 60, 90)))
   expect planned.covers.is_empty() and planned.has_fewest_covers
 }
 
