@@ -224,7 +224,8 @@ fn choose(
   (chosen, is_best)
 }
 
-// The quick searches come first, since a good answer lets the full one skip more.
+// The quick searches come first, since a good answer lets the full one skip more. If that
+// one can't finish, the steps that the quick ones left over go to fresh starts.
 fn search(group: Group, effort: Effort) -> (Picks, Bool) {
   proved require is_well_formed(group)
   claim fit(group, result.0) and are_all_dated(result.0)
@@ -232,10 +233,14 @@ fn search(group: Group, effort: Effort) -> (Picks, Bool) {
   half_the_steps = Int(effort) * 1_000_000 / 2
   var picks = settle.first_picks(group)
   settle.settle(group, edit picks)
-  shake.improve(group, edit picks, half_the_steps)
+  spare_steps = shake.improve(group, edit picks, half_the_steps)
   is_sure = exhaust.improve(group, edit picks, half_the_steps)
   settle.settle(group, edit picks)
-  (picks, is_sure)
+  if is_sure { return (picks, true) }
+
+  shake.start_afresh(group, edit picks, spare_steps)
+  settle.settle(group, edit picks)
+  (picks, group.clashes(picks) == 0)
 }
 
 fn covers_for(

@@ -5,7 +5,11 @@ import ./groups { Group, Picks, are_all_dated, fit, is_well_formed }
 
 const seed = 1  // It's fixed, so that a garden always gets the same plan.
 const most_taken_out = 6
-const patience = 1000  // Rounds for each member, since the last gain, before the rest are skipped.
+
+// Rounds for each member, since the last gain, before the picks count as stuck. Many short fresh
+// starts find more than a few long ones.
+const patience = 1000
+const fresh_patience = 50
 
 // Each position is in the group, and none is there twice.
 spec fn are_members(group: Group, positions: [Size]) -> Bool {
@@ -14,19 +18,50 @@ spec fn are_members(group: Group, positions: [Size]) -> Bool {
   }
 }
 
-// Never adds to the number of clashes.
-pub fn improve(group: Group, edit picks: Picks, steps: Int) {
+// Never adds to the number of clashes. It stops once it seems stuck, and returns the steps left.
+pub fn improve(group: Group, edit picks: Picks, steps: Int) -> Int {
   proved require is_well_formed(group) and fit(group, picks) and are_all_dated(picks)
   claim fit(group, picks) and are_all_dated(picks)
 
-  var rng = random.new(seed), clashes = group.clashes(picks), steps_left = steps, idle_rounds = 0
-  while clashes > 0 and steps_left > 0 and idle_rounds < patience * picks.size {
+  var rng = random.new(seed)
+  shake_until_stuck(group, edit picks, steps, patience, edit rng)
+}
+
+// Spends the steps on fresh starts from random dates, and keeps any that ends with fewer clashes.
+// Picks that are stuck may be far from the best, where no few moves would get there.
+pub fn start_afresh(group: Group, edit picks: Picks, steps: Int) {
+  proved require is_well_formed(group) and fit(group, picks) and are_all_dated(picks)
+  claim fit(group, picks) and are_all_dated(picks)
+
+  var rng = random.new(seed), steps_left = steps
+  while steps_left > 0 and group.clashes(picks) > 0 {
+    var fresh: Picks = []
+    for member in group.members { fresh.push(rng.below(member.blooms.size)) }
+    steps_left = shake_until_stuck(group, edit fresh, steps_left, fresh_patience, edit rng)
+    if group.clashes(fresh) < group.clashes(picks) { picks = fresh }
+  }
+}
+
+fn shake_until_stuck(
+  group: Group,
+  edit picks: Picks,
+  steps: Int,
+  rounds_each: u16,
+  edit rng: random.Rng,
+) -> Int {
+  proved require is_well_formed(group) and fit(group, picks) and are_all_dated(picks)
+  claim fit(group, picks) and are_all_dated(picks)
+
+  var clashes = group.clashes(picks), steps_left = steps, idle_rounds = 0
+  while clashes > 0 and steps_left > 0 and idle_rounds < Int(rounds_each) * picks.size {
     moved = a_few_neighbors(group, edit rng)
     gain = try_moving(group, edit picks, moved, edit rng)
     clashes -= gain
     idle_rounds = if gain > 0 { 0 } else { idle_rounds + 1 }
     steps_left -= moved.sum(member => 2 * group.steps_to_count(member))
   }
+
+  steps_left
 }
 
 // Takes a short random walk from rival to rival.

@@ -5,8 +5,21 @@ test "it never adds a clash" (drawn: [Drawn; 5], gap: Small, start: [Small; 5], 
   group = group_of(drawn, gap)
   var picks: Picks = List<Size?>.filled_by(5, i => start[i])
   before = group.clashes(picks)
-  improve(group, edit picks, steps)
+  _ = improve(group, edit picks, steps)
   expect group.clashes(picks) <= before
+}
+
+test "a fresh start is only kept if it has fewer clashes" (
+  drawn: [Drawn; 5],
+  gap: Small,
+  start: [Small; 5],
+  steps: u16,
+) {
+  group = group_of(drawn, gap)
+  before: Picks = List<Size?>.filled_by(5, i => start[i])
+  var picks = copy before
+  start_afresh(group, edit picks, steps)
+  expect picks == before or group.clashes(picks) < group.clashes(before)
 }
 
 test "it shares 30 alike relatives evenly among the 3 spans that fit" {
@@ -16,6 +29,6 @@ test "it shares 30 alike relatives evenly among the 3 spans that fit" {
     everyone.map(variety => Member { variety, blooms, rivals: everyone.filter(i => i != variety) })
   group = Group { members, gap: 2 }
   var picks: Picks = List.filled(30, 0)
-  improve(group, edit picks, 10_000_000)
+  _ = improve(group, edit picks, 10_000_000)
   expect group.clashes(picks) == 3 * (10 * 9 / 2)
 }
