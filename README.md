@@ -73,8 +73,7 @@ These are proved of every call of `sowing.plan`:
   apart, a day of the season has no warmth or more than one, a name is repeated, or a relative isn't
   in the garden. The mistake that's reported is one that the garden has.
 - It doesn't panic, unless a group of relatives is so large that the search runs out of stack or
-  can't count its pairs in 64 bits. Running out of memory isn't covered, and that the search comes to
-  an end is only tested.
+  can't count its pairs in 64 bits. Running out of memory isn't covered.
 
 These are proved of every plan that it returns:
 
@@ -93,7 +92,9 @@ These are proved of every plan that it returns:
 - The doubtful pairs are exactly those that flower too close and only share a relative, once each.
 
 It's also proved that a later sowing never begins or ends its flowering earlier, and that the search
-gets each variety's dates in that order. What the search makes of them is only tested.
+gets each variety's dates in that order. What the search makes of them is only tested. The parts of
+the search that `--effort` limits are proved to come to an end. That the rest of planning ends, such
+as grouping the relatives and moving each to its earliest best date, is only tested.
 
 These are proved of the text that `report.text` writes for a plan:
 

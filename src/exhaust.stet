@@ -32,6 +32,7 @@ spec fn Search.is_in_order(self) -> Bool {
 pub fn improve(group: Group, edit picks: Picks, steps: Int) -> Bool {
   proved require is_well_formed(group) and fit(group, picks) and are_all_dated(picks)
   claim fit(group, picks) and are_all_dated(picks)
+  claim terminates
 
   var search = Search {
     group,
@@ -51,6 +52,9 @@ pub fn improve(group: Group, edit picks: Picks, steps: Int) -> Bool {
 fn Search.explore(edit self, clashes: Int, turn: Turn) {
   proved require @is_in_order() and 0 <= clashes < @fewest
   claim @is_in_order() and @group == old @group
+  claim @picks == old @picks
+  claim terminates
+  decreases @picks.count(pick => pick is none)
 
   if @picks.all(pick => pick is not none) {
     @best = @picks
@@ -61,6 +65,8 @@ fn Search.explore(edit self, clashes: Int, turn: Turn) {
   for move in @next_moves(clashes, turn) {
     if @has_given_up or clashes + move.clashes >= @fewest { return }
     @picks[move.member] = move.pick
+
+    // allow(deep-input): it goes one level deeper for each member of the group, and no further.
     @explore(clashes + move.clashes, move.turn)
     @picks[move.member] = none
   }
@@ -69,6 +75,7 @@ fn Search.explore(edit self, clashes: Int, turn: Turn) {
 // Returns the moves worth trying, with the fewest clashes first. There are none at a dead end.
 fn Search.next_moves(edit self, clashes: Int, turn: Turn) -> List<Move> {
   proved require @is_in_order() and 0 <= clashes < @fewest
+  claim every move in result { @picks.get(move.member) is some(none) }
   claim every move in result { 0 <= move.clashes <= 1 << 56 }
   claim every move in result {
     move.member < @group.members.size and move.pick < @group.members[move.member].blooms.size

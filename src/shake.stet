@@ -22,6 +22,7 @@ spec fn are_members(group: Group, positions: [Size]) -> Bool {
 pub fn improve(group: Group, edit picks: Picks, steps: Int) -> Int {
   proved require is_well_formed(group) and fit(group, picks) and are_all_dated(picks)
   claim fit(group, picks) and are_all_dated(picks)
+  claim terminates
 
   var rng = random.new(seed)
   shake_until_stuck(group, edit picks, steps, patience, edit rng)
@@ -32,9 +33,12 @@ pub fn improve(group: Group, edit picks: Picks, steps: Int) -> Int {
 pub fn start_afresh(group: Group, edit picks: Picks, steps: Int) {
   proved require is_well_formed(group) and fit(group, picks) and are_all_dated(picks)
   claim fit(group, picks) and are_all_dated(picks)
+  claim terminates
 
   var rng = random.new(seed), steps_left = steps
   while steps_left > 0 and group.clashes(picks) > 0 {
+    decreases (max(steps_left, 0), group.clashes(picks))
+
     var fresh: Picks = []
     for member in group.members { fresh.push(rng.below(member.blooms.size)) }
     steps_left = shake_until_stuck(group, edit fresh, steps_left, fresh_patience, edit rng)
@@ -51,9 +55,13 @@ fn shake_until_stuck(
 ) -> Int {
   proved require is_well_formed(group) and fit(group, picks) and are_all_dated(picks)
   claim fit(group, picks) and are_all_dated(picks)
+  claim result <= steps
+  claim if steps > 0 and rounds_each > 0 and group.clashes(picks) > 0 { result < steps }
 
   var clashes = group.clashes(picks), steps_left = steps, idle_rounds = 0
   while clashes > 0 and steps_left > 0 and idle_rounds < Int(rounds_each) * picks.size {
+    decreases steps_left
+
     moved = a_few_neighbors(group, edit rng)
     gain = try_moving(group, edit picks, moved, edit rng)
     clashes -= gain
@@ -67,7 +75,7 @@ fn shake_until_stuck(
 // Takes a short random walk from rival to rival.
 fn a_few_neighbors(group: Group, edit rng: random.Rng) -> List<Size> {
   proved require is_well_formed(group)
-  claim result.size <= most_taken_out and are_members(group, result)
+  claim 1 <= result.size <= most_taken_out and are_members(group, result)
 
   var member: Size = rng.below(group.members.size), found = List<Size>()
   for _ in 0..rng.between(1, most_taken_out) {
