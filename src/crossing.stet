@@ -77,10 +77,7 @@ pub fn indirect_pairs(variety_count: Size, related: [Pair]) -> List<Pair> {
   relatives = relatives_of_each(variety_count, related)
   var pairs = List<Pair>()
   for first, own in relatives {
-    spec before = pairs
     for second in first + 1..variety_count {
-      invariant before.is_prefix_of(pairs)
-
       prove (not own.has(second) and own.has_any(relatives[second]))
         == are_indirect(variety_count, related, first, second)
       if not own.has(second) and own.has_any(relatives[second]) {

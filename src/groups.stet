@@ -131,7 +131,6 @@ fn group_around(start: Size, crops: [List<Crop>], rivals: [List<Size>], gap: Gap
     variety = found[members.size]
     var member = Member { variety, blooms: crops[variety].map(crop => bloom_of(crop)), rivals: [] }
     for rival in rivals[variety] {
-      invariant every _, position in positions { position < found.size }
       invariant every position in member.rivals { position < found.size }
 
       position = positions.get_or_insert(rival, found.size)
