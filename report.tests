@@ -41,6 +41,16 @@ test "varieties are numbered if two names would look the same" {
   expect report.lines()[2].starts_with("2027-06-03  #1 ")
 }
 
+test "varieties are numbered if a line could name either of two pairs" {
+  garden = june_garden([
+    variety("Butter and Sugar", 30, 50, 290, ["Gold"]),
+    variety("Gold", 30, 50, 290),
+    variety("Butter", 30, 50, 290),
+    variety("Sugar and Gold", 30, 50, 290),
+  ])
+  expect report_on(garden).contains("  #1 Butter and Sugar and #2 Gold: ")
+}
+
 test "a name keeps its number in every part of the report" {
   garden = june_garden([
     variety("Kale", 30, 50, 290, ["Kale ", "Collard"]),
