@@ -1,3 +1,4 @@
+import random
 import ./src/samples { days, june_garden, variety }
 
 fn report_on(garden: Garden) -> Text { text(garden, sowing.plan(garden)) }
@@ -49,6 +50,25 @@ test "varieties are numbered if a line could name either of two pairs" {
     variety("Sugar and Gold", 30, 50, 290),
   ])
   expect report_on(garden).contains("  #1 Butter and Sugar and #2 Gold: ")
+}
+
+test "no two pairs are printed alike, and names are only numbered to prevent that" (seed: Int) {
+  var rng = random.new(seed), names = List<Text>()
+  for _ in 0..rng.between(2, 10) {
+    words = List.filled_by(rng.between(1, 3), _ => ["Oak", "Ash", "and"][rng.below(3)])
+    _ = names.push_unique(words.join(" "))
+  }
+
+  // They all cross and must flower together, so every pair gets a line.
+  garden = june_garden(names.map(name => variety(name, 30, 50, 290, names)))
+  report = report_on(garden)
+  lines = report.lines().filter(line => line.ends_with("(no dates part them)"))
+  expect lines.size == names.size * (names.size - 1) / 2
+  expect Set.of(lines).size == lines.size
+
+  // A reader might try any two names, in either order.
+  joined = names.flat_map(a => names.map(b => "{a} and {b}"))
+  expect report.contains("#") == (Set.of(joined).size < joined.size)
 }
 
 test "a name keeps its number in every part of the report" {
