@@ -40,3 +40,5 @@
 - If two names would look the same in print, as they do if they differ only in a trailing space, an
   invisible character or how an accent was typed, every name is printed after its number in the
   garden, as in `#2 Kale`. Letters of different alphabets that look alike aren't noticed.
+- Names are numbered too if two pairs would read the same, as "Butter and Sugar" with "Gold" and
+  "Butter" with "Sugar and Gold" do.

@@ -117,7 +117,7 @@ These are only tested:
   checked a variety at a time.
 - Reading the JSON, and the way from there to what the command prints. Random gardens are run through
   the command, and its text is read back and compared with the library's plan.
-- Varieties are numbered in print if two names would look the same.
+- Varieties are numbered in print if two names, or two pairs of names, would look the same.
 - The wording of refusals, and the exit codes.
 
 A plan is only as good as the warmth that it's given. A real year will differ, which is what the gap

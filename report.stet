@@ -204,8 +204,8 @@ fn section(title: Str, lines: [Text]) -> Text {
 
 fn names_of(names: [Text], pair: Pair) -> Text { "{names[pair.first]} and {names[pair.second]}" }
 
-// Returns what to call each variety. If two names would look the same, each variety also gets its
-// number in the garden, since a gardener who swapped their dates could have them flower together.
+// Returns what to call each variety. If two names or two pairs would look the same, each variety
+// also gets its number in the garden, since a gardener could sow or cover the wrong one.
 fn printed_names(garden: Garden) -> List<Text> {
   claim result.size == garden.varieties.size
   claim every i, variety in garden.varieties {
@@ -214,8 +214,25 @@ fn printed_names(garden: Garden) -> List<Text> {
   }
 
   names = garden.varieties.map(variety => printf.replace_control_chars(variety.name))
-  if Set.of(names.map(name => look_of(name))).size == names.size { return names }
+  looks = Set.of(names.map(name => look_of(name)))
+  if looks.size == names.size and not can_pairs_be_confused(looks) { return names }
   List.filled_by(names.size, i => "#{i + 1} {names[i]}")
+}
+
+// "Butter and Sugar and Gold" is two pairs if Sugar can join the name on either side of it.
+fn can_pairs_be_confused(looks: Set<Text>) -> Bool {
+  var can_follow = Set<Text>(), can_lead = Set<Text>()
+  for look in looks {
+    words = unicode.words(look)
+    for at, word in words {
+      if word != "and" { continue }
+      (before, after) = (words[..at].join(" "), words[at + 1..].join(" "))
+      if looks.has(before) { _ = can_follow.add(after) }
+      if looks.has(after) { _ = can_lead.add(before) }
+    }
+  }
+
+  can_follow.has_any(can_lead)
 }
 
 // Leaves out what a reader can't see: spacing, invisible characters, and how an accent was typed.
