@@ -73,6 +73,7 @@ test "a value that's wrong by itself is refused, with its place" with scenarios 
       `"varieties[1]": must not need less for last_flower or ripe_seed than for first_flower`,
     )
     expect_refusal("Luffa", " ", `"varieties[4].name": must not be blank`)
+    expect_refusal("Luffa", "\u{ad}", `"varieties[4].name": must not be blank`)
   })
 }
 
