@@ -1,4 +1,5 @@
 import random
+import ./garden { Name }
 import ./src/samples { days, june_garden, variety }
 
 fn report_on(garden: Garden) -> Text { text(garden, sowing.plan(garden)) }
@@ -24,6 +25,14 @@ test "each variety that's left out has its reason" {
 test "a name can't add a line or an escape to the report" {
   report = report_on(june_garden([variety("a\nb\u{1b}", 30, 50, 100), variety("c\nd", 1, 2, 999)]))
   expect report.contains("a\u{fffd}b\u{fffd}") and report.contains("c\u{fffd}d")
+}
+
+test "any character that's accepted as a name can be seen in print" {
+  for code in u32(0)..0x110000 {
+    c = Char.of(code) else continue
+    name = Name.of("{c} ") else continue
+    expect not look_of(printf.replace_control_chars(name)).is_empty()
+  }
 }
 
 test "varieties are numbered if two names would look the same" {
