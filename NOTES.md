@@ -30,6 +30,7 @@
   than `first_flower`, which has to be more than 0.
 - The frosts have to have at least one day between them, and be at most 366 days apart. More would be
   a mistyped year. Warmth and trips outside the season are ignored.
+- A name that has only spaces and invisible characters is blank, and is refused.
 - Names have to differ, and are matched exactly. A relative that isn't in the garden is refused, and
   so is an unknown field, since either may be a misspelling. A variety may name itself.
 - A variety is never left out to save a cover. One that's left out isn't sown, so it crosses with nothing.

@@ -4,6 +4,7 @@ pub module
 
 import json { Json }
 import time { Date }
+import unicode
 import ./src/calendar
 
 pub type Span = calendar.Span
@@ -12,7 +13,11 @@ pub type Span = calendar.Span
 pub type Warmth = Decimal(2) where it >= 0, "must not be negative"
 pub type Need = Warmth where it > 0, "must be more than 0"
 pub type GapDays = Int where it >= 0, "must not be negative"
-pub type Name = Text where not it.is_blank(), "must not be blank"
+pub type Name = Text where can_be_seen(it), "must not be blank"
+
+fn can_be_seen(text: Str) -> Bool {
+  text.chars.any(c => not c.is_space() and not unicode.is_default_ignorable(c))
+}
 
 // A run of days, with both ends included, that each typically bring the same warmth.
 pub data Spell { from: Date, to: Date, per_day: Warmth }

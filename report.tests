@@ -31,7 +31,7 @@ test "any character that's accepted as a name can be seen in print" {
   for code in u32(0)..0x110000 {
     c = Char.of(code) else continue
     name = Name.of("{c} ") else continue
-    expect not look_of(printf.replace_control_chars(name)).is_empty()
+    expect not name.is_blank() and not look_of(printf.replace_control_chars(name)).is_empty()
   }
 }
 
