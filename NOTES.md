@@ -3,7 +3,9 @@
 ## Open questions about the spec
 - **Is a relative's relative a relative?** Taken as no, since crossing doesn't always carry over
   between species. Two varieties can cross if either one names the other. In case the gardener
-  meant more, the plan lists any two that share a relative and flower too close.
+  meant more, the plan lists any two that share a relative and flower too close. The ends of a
+  longer chain, such as A and D in A-B-C-D, can flower together with no warning. The alternative is
+  to list every close pair that a chain joins, or to keep them apart too.
 - **What is warmth?** Taken as degree-days, on one scale for the whole garden. A variety has no base
   temperature of its own.
 - **Can anything be sown before the last spring frost,** indoors or because it's hardy? Taken as no.
@@ -11,6 +13,11 @@
   the gardener is away.
 - **Should two names that look the same, such as "Kale" with and without a trailing space, be refused
   as a repeated name?** Taken as no, since names are matched exactly. The printed plan numbers them.
+- **Should every name be printed with its number?** Taken as no. So "Kale" with a Latin "a" and with a
+  Cyrillic one give two rows that look alike, since Stet has no table of such letters.
+- **Should a trip that's wholly outside the season be refused?** Taken as no, so one list of trips can
+  serve several years. But a trip with a mistyped year is then ignored without a word, and a sowing
+  may fall on the days that were meant.
 
 ## Rules that must always hold
 1. Two of my varieties that can cross never flower together, unless the plan tells me to cover them.

@@ -25,10 +25,12 @@ That prints:
 
 With no file, it reads standard input. It exits with 0 for a plan, even one with covers, 1 for a
 mistake in the garden, 2 for a wrong option or a file that can't be read, and 3 if output was lost.
+If a pipe's reader has gone, it ends as other commands do, which a shell shows as 141.
 
 It looks for the dates that need the fewest covers. With more than about eight varieties that all
 cross, it often can't be sure that it has the fewest, and says so. `--effort N` sets how long it
-looks. The default, 400, is up to about a second for each group of relatives.
+looks. The default, 400, is up to about a second for each group of relatives. With thousands of
+varieties in one group, a much higher effort can take gigabytes of memory.
 
 ## The garden
 
@@ -118,6 +120,9 @@ These are only tested:
 - Reading the JSON, and the way from there to what the command prints. Random gardens are run through
   the command, and its text is read back and compared with the library's plan.
 - Varieties are numbered in print if two names, or two pairs of names, would look the same.
+- The default effort finds a plan with no covers, in gardens of up to 90 varieties that were drawn to
+  have one. It may not in every such garden, and then the plan says that the search stopped early.
+- Another project can add the library, and build the example above.
 - The wording of refusals, and the exit codes.
 
 A plan is only as good as the warmth that it's given. A real year will differ, which is what the gap
