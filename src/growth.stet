@@ -142,6 +142,8 @@ pub proof fn no_crop_is_missing(garden: Garden, variety: Variety, crops: [Crop])
         is some(listed) {
       // They're sown on the same day, so neither flowers earlier than the other.
       later_sowing_flowers_no_earlier(garden, variety, listed, crop)
+
+      // The same holds the other way round.
       later_sowing_flowers_no_earlier(garden, variety, crop, listed)
     }
   }
